@@ -1,0 +1,21 @@
+# Notes
+
+## Open questions about the spec
+- **What is the limited supply for?** The spec doesn't say how a segment could be wasted. Here the
+  crane swings farther than a joint's bolts reach, and a segment that's let go out there falls into
+  the gorge. There's no way to cut a fixed segment off, since its joint must never change.
+- **Does the truck cross a bridge that missed?** The spec sends it "when the tips meet or miss", so
+  it always gets across, however large the step. It stays home only if the arms were never finished.
+- **What does the storm do?** It's the time limit, and its wind makes the crane harder to time. It
+  never moves an arm, since only load may do that.
+
+## Rules that must always hold
+1. Once I've fixed a segment, its joint never changes.
+2. An arm moves only because of its load. Every new piece lowers all the earlier ones on that arm,
+   and leaves the other arm alone.
+3. An error at one joint carries into everything beyond it, and into nothing before it.
+4. The banks take turns, and draw whole segments from one supply. No segment appears or vanishes.
+5. The bridge closes if, and only if, it's complete and its tips agree in height and slope within
+   the tolerance that I'm shown.
+6. The angle that I get is the one on the screen when I press the key.
+7. The truck reports every bump, whether the tips met or missed.
