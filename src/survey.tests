@@ -1,0 +1,39 @@
+import ./samples { built, level_creek }
+import ./site { Site }
+
+type Slip = Int where -5 <= it <= 5
+
+test "the drawings give a level bridge at every site" {
+  start = Bridge.new(each(Site.all))
+  finished = forecast(start, drawn_angle(start))
+  expect finished.status() is :closed
+  arm = finished.arm(each(Bank.all))
+  for count in 0..=arm.size() { expect arm.point(count, arm.size()).height == 0 }
+}
+
+test "the forecast shows an error at the size that it will have in the middle" {
+  expect forecast(Bridge.new(:creek), 35).mismatch() == Mismatch { height: 60, slope: 3 }
+  expect forecast(built(:creek, [35]), 35).mismatch() == Mismatch { height: 0, slope: 6 }
+}
+
+test "the forecast for the last segment is exactly what happens" (angles: [Angle; 8]) {
+  expect forecast(built(:creek, angles[..7]), angles[7]) == built(:creek, angles)
+}
+
+test "the best angle follows the drawings while there's no error" {
+  done = each(0..8)
+  expect best_angle(built(:creek, level_creek[..done])) == level_creek[done]
+}
+
+test "after a joint that's too high, the best angle on that arm is lower than drawn" {
+  expect best_angle(built(:creek, [45, 32])) < 18
+}
+
+test "aiming for the best angle closes every site, despite small slips" (
+  site: Site,
+  slips: [Slip; 14],
+) {
+  var bridge = Bridge.new(site)
+  for slip in slips[..site.span] { bridge.fix(Angle(best_angle(bridge) + slip)) }
+  expect bridge.status() is :closed
+}
