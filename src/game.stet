@@ -1,0 +1,135 @@
+// One attempt at one site, from the first lift to the truck's report.
+import random
+import ./arm { Angle }
+import ./bridge { Bank, Bridge, builds_on }
+import ./crane { Crane }
+import ./site { Site, weather }
+
+// The game moves in fixed steps, so a terminal that falls behind slows it down and skips nothing.
+pub const tick_time = 25ms
+
+// How long an arm takes to settle, while the crane fetches the next segment.
+pub const settling_time = 1100ms
+
+// The truck's time on each segment, and how many segments of road it covers on each bank.
+const time_per_segment = 550ms
+const approach = 1.0
+
+pub type Phase = settling | swinging | driving | over
+
+// What became of the segment that was let go last.
+pub type Release = fixed(Bank) | fell(Bank, angle: Int)
+
+pub type Ending = closed | missed | short | storm
+
+// `work_time` counts toward the storm, and stops when the building does. `time` never stops.
+pub type Game {
+  pub readonly bridge: Bridge,
+  pub readonly crane: Crane,
+  pub readonly phase: Phase = :settling,
+  pub readonly last_release: Release? = none,
+  pub readonly time: Duration = 0s,
+  pub readonly phase_time: Duration = 0s,
+  work_time: Duration = 0s,
+  rng: random.Rng,
+}
+  claim if @phase is :swinging { @bridge.is_building() }
+  claim if @phase is :driving { @bridge.still_needed() == 0 }
+  claim every method { builds_on((old self).bridge, @bridge) }
+
+pub fn Game.new(site: Site, seed: u64) -> Game {
+  var rng = random.new(seed)
+  Game { bridge: Bridge.new(site), crane: Crane.new(edit rng), rng }
+}
+
+pub fn Game.time_left(self) -> Duration { weather(@bridge.site).storm - @work_time }
+
+// From 0 at the start to 1 when the storm arrives.
+pub fn Game.wind(self) -> F64 {
+  @work_time.float_seconds() / weather(@bridge.site).storm.float_seconds()
+}
+
+pub fn Game.ending(self) -> Ending? {
+  if @phase is not :over { return none }
+  match @bridge.status() {
+    :closed => :closed
+    :missed => :missed
+    :short => :short
+    :building => :storm
+  }
+}
+
+// Lets go of the segment, at the angle that it has now.
+pub fn Game.release(edit self) {
+  claim if old @phase is :swinging and Angle.of(old @crane.angle) is some(angle) {
+    if (old @bridge).next_bank() is :left {
+      @bridge.left.joints == (old @bridge).left.joints + [angle]
+        and @bridge.right == old @bridge.right
+    } else {
+      @bridge.right.joints == (old @bridge).right.joints + [angle]
+        and @bridge.left == old @bridge.left
+    }
+  } else {
+    @bridge.left == old @bridge.left and @bridge.right == old @bridge.right
+  }
+
+  if @phase is not :swinging { return }
+  bank = @bridge.next_bank()
+  if Angle.of(@crane.angle) is some(angle) {
+    @bridge.fix(angle)
+    @last_release = :fixed(bank)
+  } else {
+    @bridge.lose_segment()
+    @last_release = :fell(bank, @crane.angle)
+  }
+
+  @crane = Crane.new(edit @rng)
+  (@phase, @phase_time) = (:settling, 0s)
+}
+
+pub fn Game.tick(edit self) {
+  // Neither time, the wind nor the truck moves an arm.
+  claim @bridge == old @bridge
+
+  @time += tick_time
+  @phase_time += tick_time
+  if @phase is not :over and @bridge.is_building() { @work_time += tick_time }
+  if @phase is :swinging { @crane.rock(tick_time, weather(@bridge.site), @wind()) }
+
+  next = @next_phase()
+  if next != @phase { (@phase, @phase_time) = (next, 0s) }
+}
+
+fn Game.next_phase(self) -> Phase {
+  if @time_left() <= 0s { return :over }
+  match @phase {
+    :settling if @phase_time < settling_time => :settling
+    :settling if @bridge.is_building() => :swinging
+    :settling => if @bridge.still_needed() == 0 { :driving } else { :over }
+    :swinging => :swinging
+    :driving => if @truck_position() == some(@far_road()) { :over } else { :driving }
+    :over => :over
+  }
+}
+
+pub fn Game.skip_drive(edit self) {
+  if @phase is :driving { (@phase, @phase_time) = (:over, 0s) }
+}
+
+fn Game.far_road(self) -> F64 { F64(@bridge.site.span) + approach }
+
+// Where the truck is, in segments from the left bank. It's none until the arms are finished.
+pub fn Game.truck_position(self) -> F64? {
+  if @phase is :driving {
+    driven = @phase_time.float_seconds() / time_per_segment.float_seconds()
+    return min(driven - approach, @far_road())
+  }
+
+  if @phase is :over and @bridge.still_needed() == 0 { @far_road() } else { none }
+}
+
+// How many joints the truck has reported on so far.
+pub fn Game.joints_crossed(self) -> Size {
+  position = @truck_position() else return 0
+  (position.floor() + 1.0).to_int_clamped(0, @bridge.site.span + 1)
+}
