@@ -49,7 +49,7 @@ test "the storm ends the work on time, and no truck comes" {
   var game = Game.new(:creek, 1)
   place_well(edit game, 7)
   wait_for_end(edit game)
-  expect game.ending() == :storm and game.time == 90s and game.truck_position() is none
+  expect game.ending() == :storm and game.time == 75s and game.truck_position() is none
   game.release()
   game.tick()
   expect game.bridge.still_needed() == 1 and game.time_left() == 0s
@@ -63,7 +63,7 @@ test "a last segment that's fixed at the last moment beats the storm" {
   game.release()
   left = game.time_left()
   wait_for_end(edit game)
-  expect game.time > 90s and game.time_left() == left and game.joints_crossed() == 9
+  expect game.time > 75s and game.time_left() == left and game.joints_crossed() == 9
 }
 
 test "the work ends when too few segments are left" {
@@ -85,4 +85,17 @@ test "however it's played, a game ends" (site: Site, seed: u64, waits: [u8; 20])
 
   wait_for_end(edit game)
   expect game.time <= weather(site).storm + 11s and game.time_left() >= 0s
+}
+
+// Out of 40 attempts.
+fn closings(site: Site, jitter: Duration) -> Int {
+  List
+    .filled_by(40, seed => players.play_with_jitter(site, u64(seed), jitter))
+    .count(game => game.ending() == :closed)
+}
+
+test "a beginner usually closes the first site, and the last one takes practice" {
+  expect closings(:creek, 80ms) >= 30
+  expect closings(:gorge, 80ms) <= 16
+  expect closings(:gorge, 25ms) >= 30
 }

@@ -1,6 +1,10 @@
 // Simulated players, for the tests of several modules.
-import ./game { Game }
+import random
+import ./game { Game, tick_time }
+import ./site { Site }
 import ./survey
+
+const ticks_to_react = 28
 
 pub fn wait_for_swing(edit current: Game) {
   while current.phase is :settling { current.tick() }
@@ -39,4 +43,24 @@ pub fn drop_segments(edit current: Game, count: Int) {
     wait_for_angle(edit current, 72)
     current.release()
   }
+}
+
+// Plays to the end as a person might: it watches for a moment, aims for the best angle, and then
+// presses early or late by about `jitter`.
+pub fn play_with_jitter(site: Site, seed: u64, jitter: Duration) -> Game {
+  var current = Game.new(site, seed), rng = random.new(seed + 1000)
+  while current.bridge.is_building() and current.phase is not :over {
+    wait_for_swing(edit current)
+    for _ in 0..ticks_to_react { current.tick() }
+
+    var on_time = copy current
+    wait_for_angle(edit on_time, survey.best_angle(current.bridge), margin: 2)
+    error = rng.normal() * jitter.float_seconds() / tick_time.float_seconds()
+    press_at = on_time.time + tick_time * (error.round().to_int() else panic("it's finite"))
+    while current.time < press_at { current.tick() }
+    current.release()
+  }
+
+  wait_for_end(edit current)
+  current
 }

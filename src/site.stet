@@ -28,11 +28,11 @@ pub table tolerance(site: Site) -> Tolerance {
 pub data Weather { storm: Duration, swing: Duration, gust: F64 }
 
 pub table weather(site: Site) -> Weather {
-  :creek  => Weather { storm: 90s, swing: 5200ms, gust: 3.0 }
-  :falls  => Weather { storm: 90s, swing: 4600ms, gust: 6.0 }
-  :canyon => Weather { storm: 80s, swing: 4400ms, gust: 8.0 }
-  :gulch  => Weather { storm: 80s, swing: 3800ms, gust: 10.0 }
-  :gorge  => Weather { storm: 75s, swing: 3400ms, gust: 12.0 }
+  :creek  => Weather { storm: 75s, swing: 5200ms, gust: 3.0 }
+  :falls  => Weather { storm: 70s, swing: 4600ms, gust: 6.0 }
+  :canyon => Weather { storm: 60s, swing: 4400ms, gust: 8.0 }
+  :gulch  => Weather { storm: 60s, swing: 3800ms, gust: 10.0 }
+  :gorge  => Weather { storm: 55s, swing: 3400ms, gust: 12.0 }
 }
 
 pub fn Site.supply(self) -> Size { @span + @spares }
