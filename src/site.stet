@@ -4,12 +4,13 @@ import ./arm { Flex }
 // The number of segments in a finished bridge.
 pub type Span = Int where 2 <= it <= 14
 
-pub table Site | title: Str       | span: Span | spares: u8 | flex: Flex {
-  creek        | "Miller's Creek" | 8          | 4          | 2
-  falls        | "Otter Falls"    | 11         | 3          | 1
-  canyon       | "Rubber Canyon"  | 10         | 3          | 2
-  gulch        | "Raven Gulch"    | 13         | 2          | 1
-  gorge        | "Thunder Gorge"  | 14         | 1          | 1
+// `has_mark` says whether the surveyor marks the best angle on the gauge.
+pub table Site | title: Str       | span: Span | spares: u8 | flex: Flex | has_mark: Bool {
+  creek        | "Miller's Creek" | 8          | 4          | 2          | true
+  falls        | "Otter Falls"    | 11         | 3          | 1          | true
+  canyon       | "Rubber Canyon"  | 10         | 3          | 2          | false
+  gulch        | "Raven Gulch"    | 13         | 2          | 1          | false
+  gorge        | "Thunder Gorge"  | 14         | 1          | 1          | false
 }
 
 // How far the tips may disagree either way, in the units of an arm.

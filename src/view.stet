@@ -1,7 +1,10 @@
 // How the screen is laid out, and what each key does.
 import extra/term_ui as ui
+import extra/tui
 import ./app { App }
+import ./color
 import ./game { tick_time }
+import ./instruments
 
 const min_columns = 76
 const min_rows = 22
@@ -23,9 +26,19 @@ pub fn show(edit app: App) {
 }
 
 fn show_game(app: App) {
-  ui.label(app.site().title)
+  board(1, (edit frame) => instruments.draw_header(edit frame, app.game))
   ui.spacer()
-  ui.row(padding: (1, 0), () => ui.key_help())
+  board(instruments.rows, (edit frame) => instruments.draw(edit frame, app.game))
+  ui.row(padding: (1, 0), style: color.on_board(color.plain), () => ui.key_help())
+}
+
+// Rows of the dark board, for `draw` to write on.
+fn board(rows: Size, draw: fn(edit tui.Frame)) {
+  ui.canvas(height: :fixed(rows), (edit frame) => {
+    blank = " ".repeat(frame.columns)
+    for row in 0..rows { frame.put(0, row, blank, color.on_board(color.plain)) }
+    draw(edit frame)
+  })
 }
 
 fn handle_keys(edit app: App) {

@@ -1,5 +1,6 @@
 // A Session runs the view with no terminal.
 import ./survey
+import ./arm
 
 const right = "\x1b[C"
 const escape = "\x1b"
@@ -96,4 +97,62 @@ test "the game waits while the window is too small" {
   expect player.app.game.time == 0s
   player.press("q")
   expect player.session.has_quit()
+}
+
+// The number that follows this title on the screen.
+fn Player.reading(edit self, title: Str) -> Int? {
+  screen = @screen()
+  rest = try screen.cut_text(title).1
+  (try rest.words().first()).to_int()
+}
+
+test "Space fixes the angle that's on the screen, even between two ticks" {
+  var player = Player.new()
+  player.press(" ")
+  player.skip_until(now => now.phase is :swinging)
+  player.wait(each(0ms, 100ms, 500ms))
+  seen = player.reading("Angle") else panic("no angle is shown")
+  player.session.advance(each(0ms, tick_time - 1ms))
+  player.press(" ")
+  expect player.app.game.bridge.left.joints == [arm.Angle(seen)]
+  expect player.reading("Angle") == seen
+}
+
+test "the last segment closes the bridge exactly when the gaps shown are within the tolerance shown" {
+  var player = Player.new(), outcomes = Set<Bool>()
+  player.press(" ")
+  for _ in 0..7 { player.place_at(survey.best_angle(player.app.game.bridge)) }
+  player.skip_until(now => now.phase is :swinging)
+  expect player.screen().contains("tolerance ±150") and player.screen().contains("tolerance ±20")
+  for _ in 0..210 {
+    looks_closed = player.reading("Height gap") is some(height)
+      and player.reading("Slope gap") is some(slope)
+      and height.abs() <= 150
+      and slope.abs() <= 20
+    var pressed = copy player.app
+    pressed.release()
+    expect (pressed.game.bridge.status() is :closed) == looks_closed
+    outcomes.add(looks_closed)
+    player.wait(tick_time)
+  }
+
+  expect outcomes.size == 2
+}
+
+test "the header counts the supply and the time, and a dropped segment is announced" {
+  var player = Player.new()
+  player.press(" ")
+  expect player.screen().contains("Supply 12 ■■■■■■■■□□□□ 4 spare")
+  expect player.screen().contains("Storm in 1:15")
+  player.place_at(70)
+  expect player.screen().contains("Supply 11 ■■■■■■■■□□□ 3 spare")
+  expect player.screen().contains("in the river")
+}
+
+test "only the first two sites mark the best angle" {
+  var player = Player.new()
+  offset = each(0..5)
+  player.press(right.repeat(offset) + " ")
+  player.skip_until(now => now.phase is :swinging)
+  expect player.screen().contains("▼") == (offset < 2)
 }
