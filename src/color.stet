@@ -15,6 +15,19 @@ pub const caution = rgb(0xffd700)
 pub const bad = rgb(0xff5f5f)
 pub const survey = rgb(0x87ffff)
 
+// `share` goes from 0, for this color, to 1, for the other.
+pub fn Rgb.toward(self, other: Rgb, share: F64) -> Rgb {
+  Rgb {
+    red: blend(@red, other.red, share),
+    green: blend(@green, other.green, share),
+    blue: blend(@blue, other.blue, share),
+  }
+}
+
+fn blend(from: u8, to: u8, share: F64) -> u8 {
+  u8((F64(from) + (F64(to) - F64(from)) * share).round().to_int_clamped(0, 255))
+}
+
 pub fn Rgb.for_terminal(self) -> tui.Color { :rgb(@red, @green, @blue) }
 
 // The style of text on the dark board that holds the instruments.

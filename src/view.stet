@@ -5,6 +5,7 @@ import ./app { App }
 import ./color
 import ./game { tick_time }
 import ./instruments
+import ./scene
 
 const min_columns = 76
 const min_rows = 22
@@ -27,7 +28,7 @@ pub fn show(edit app: App) {
 
 fn show_game(app: App) {
   board(1, (edit frame) => instruments.draw_header(edit frame, app.game))
-  ui.spacer()
+  ui.canvas((edit frame) => scene.draw(edit frame, app.game))
   board(instruments.rows, (edit frame) => instruments.draw(edit frame, app.game))
   ui.row(padding: (1, 0), style: color.on_board(color.plain), () => ui.key_help())
 }
