@@ -13,7 +13,6 @@ pub const muted = rgb(0x8a8a8a)
 pub const good = rgb(0x5fff87)
 pub const caution = rgb(0xffd700)
 pub const bad = rgb(0xff5f5f)
-pub const survey = rgb(0x87ffff)
 
 // `share` goes from 0, for this color, to 1, for the other.
 pub fn Rgb.toward(self, other: Rgb, share: F64) -> Rgb {

@@ -4,6 +4,7 @@ import ./arm { Angle }
 import ./bridge { Bank, Bridge, builds_on }
 import ./crane { Crane }
 import ./site { Site, weather }
+import ./survey
 
 // The game moves in fixed steps, so a terminal that falls behind slows it down and skips nothing.
 pub const tick_time = 25ms
@@ -57,6 +58,14 @@ pub fn Game.ending(self) -> Ending? {
     :short => :short
     :building => :storm
   }
+}
+
+// The finished bridge that the work is heading for. It's none while letting go would drop the
+// segment, or if too few segments are left.
+pub fn Game.outlook(self) -> Bridge? {
+  if @phase is :swinging { return survey.forecast(@bridge, try Angle.of(@crane.angle)) }
+  if @bridge.is_building() { return survey.forecast(@bridge, survey.drawn_angle(@bridge)) }
+  if @bridge.still_needed() == 0 { @bridge } else { none }
 }
 
 // Lets go of the segment, at the angle that it has now.

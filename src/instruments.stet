@@ -1,7 +1,6 @@
 // The line above the picture, and the gauges below it that the player aims by.
 import extra/tui { Frame }
 import ./arm { Angle, max_angle }
-import ./bridge { Bridge, Mismatch }
 import ./color { Rgb, on_board }
 import ./crane { max_swing }
 import ./game { Game }
@@ -39,25 +38,11 @@ pub fn draw(edit frame: Frame, game: Game) {
   frame.put(1, 0, message, on_board(ink))
   draw_angle(edit frame, game)
 
-  gap = shown_mismatch(game)
+  gap = game.outlook().map(bridge => bridge.mismatch())
   limit = tolerance(game.bridge.site)
   draw_gap(edit frame, 2, "Height gap", "mm", gap?.height, limit.height)
   draw_gap(edit frame, 3, "Slope gap", "mm/m", gap?.slope, limit.slope)
 }
-
-// The finished bridge that the work is heading for. It's none while letting go would drop the
-// segment, or if the bridge can't be finished.
-pub fn outlook(game: Game) -> Bridge? {
-  bridge = game.bridge
-  if game.phase is :swinging {
-    return survey.forecast(bridge, try Angle.of(game.crane.angle))
-  }
-
-  if bridge.is_building() { return survey.forecast(bridge, survey.drawn_angle(bridge)) }
-  if bridge.still_needed() == 0 { bridge } else { none }
-}
-
-fn shown_mismatch(game: Game) -> Mismatch? { outlook(game).map(bridge => bridge.mismatch()) }
 
 fn advice(game: Game) -> (Text, Rgb) {
   bridge = game.bridge

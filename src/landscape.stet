@@ -38,8 +38,8 @@ pub fn backdrop(stage: Stage, site: Site, time: Duration) -> Picture {
     near_ridge = rows * (0.77 + 0.06 * rolling(along * 0.19 + 5.0))
     picture.wash(column, far_ridge, colors.hills.toward(colors.horizon, 0.45))
     picture.wash(column, near_ridge, colors.hills)
-    picture.wash(column, F64(river_row(stage)), water)
-    for row in river_row(stage)..stage.rows {
+    picture.wash(column, F64(stage.river_row()), water)
+    for row in stage.river_row()..stage.rows {
       if scatter(column - time.ms() / ripple_time.ms(), row) % 9 == 0 {
         picture.put(column, row, '~', foam)
       }
@@ -48,8 +48,6 @@ pub fn backdrop(stage: Stage, site: Site, time: Duration) -> Picture {
 
   picture
 }
-
-pub fn river_row(stage: Stage) -> Int { stage.rows - max(stage.rows / 9, 1) }
 
 pub fn draw_cliffs(edit picture: Picture, stage: Stage, site: Site) {
   rock = palette(site).rock

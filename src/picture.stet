@@ -14,6 +14,12 @@ const dots: [Char; 4] = ['⠉', '⠒', '⠤', '⣀']
 // There are no blocks that fill from the top, so those are drawn reversed.
 type Cell { glyph: Char = ' ', ink: Rgb = color.board, paper: Rgb, is_reversed: Bool = false }
 
+// The color that shows around whatever is drawn over this cell next.
+fn Cell.main_color(self) -> Rgb {
+  eighths = blocks.find(@glyph) else return @paper
+  if (eighths > 4) != @is_reversed { @ink } else { @paper }
+}
+
 pub type Picture { pub readonly columns: Size, pub readonly rows: Size, cells: List<Cell> }
 
 pub fn Picture.new(columns: Size, rows: Size, backdrop: fn(Int) -> Rgb) -> Picture {
@@ -35,9 +41,9 @@ pub fn Picture.band(edit self, column: Int, top: F64, bottom: F64, ink: Rgb) {
     edit cell = @cell(column, row) else continue
     (gap_above, gap_below) = (first - 8 * row, 8 * (row + 1) - end)
     cell = if gap_above > 0 {
-      Cell { glyph: blocks[8 - gap_above], ink, paper: cell.paper }
+      Cell { glyph: blocks[8 - gap_above], ink, paper: cell.main_color() }
     } else if gap_below > 0 {
-      Cell { glyph: blocks[gap_below], ink, paper: cell.paper, is_reversed: true }
+      Cell { glyph: blocks[gap_below], ink, paper: cell.main_color(), is_reversed: true }
     } else {
       Cell { glyph: '█', ink, paper: ink }
     }
@@ -61,10 +67,10 @@ pub fn Picture.write(edit self, column: Int, row: Int, text: Str, ink: Rgb) {
 
 pub fn Picture.put(edit self, column: Int, row: Int, glyph: Char, ink: Rgb) {
   edit cell = @cell(column, row) else return
-  cell = Cell { glyph, ink, paper: cell.paper }
+  cell = Cell { glyph, ink, paper: cell.main_color() }
 }
 
-// One column of a dotted line.
+// One column of a dotted line, at a height in rows from the top.
 pub fn Picture.dot(edit self, column: Int, height: F64, ink: Rgb) {
   quarter = (height * 4.0).floor().to_int_clamped(-1, 4 * @rows)
   @put(column, quarter.floor_div(4), dots[quarter.floor_mod(4)], ink)

@@ -1,7 +1,9 @@
 // The picture of the gorge, put together from back to front.
 import extra/tui { Frame }
+import ./deck
 import ./game { Game }
 import ./landscape
+import ./pose { Pose }
 import ./stage { Stage }
 
 pub fn draw(edit frame: Frame, game: Game) {
@@ -9,5 +11,9 @@ pub fn draw(edit frame: Frame, game: Game) {
   stage = Stage.new(frame.columns, frame.rows, site)
   var picture = landscape.backdrop(stage, site, game.time)
   landscape.draw_cliffs(edit picture, stage, site)
+  pose = Pose.new(game, stage)
+  deck.draw_forecast(edit picture, pose, game)
+  deck.draw_crane(edit picture, pose, game)
+  deck.draw_arms(edit picture, pose)
   picture.show(edit frame)
 }

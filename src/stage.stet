@@ -32,3 +32,5 @@ pub fn Stage.column_from(self, bank: Bank, offset: Int) -> Int {
     :right => @right_edge - 1 - offset
   }
 }
+
+pub fn Stage.river_row(self) -> Int { @rows - max(@rows / 9, 1) }

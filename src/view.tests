@@ -156,3 +156,16 @@ test "only the first two sites mark the best angle" {
   player.skip_until(now => now.phase is :swinging)
   expect player.screen().contains("▼") == (offset < 2)
 }
+
+test "the picture shows the segment rocking, and the forecast with it" {
+  var player = Player.new(), pictures = Set<Text>()
+  player.press(" ")
+  for angle in [-40, 0, 40] {
+    player.skip_until(now => now.phase is :swinging and (now.crane.angle - angle).abs() <= 1)
+    picture = player.screen().lines()[1..19].join("\n")
+    expect picture.contains("▄█▄") and picture.contains("⠉⠉")
+    pictures.add(picture.replace("~", " "))
+  }
+
+  expect pictures.size == 3
+}

@@ -1,0 +1,23 @@
+import ./players { place_straight, place_well, wait_for_swing }
+
+fn pose_of(game: Game) -> Pose { Pose.new(game, Stage.new(80, 18, game.bridge.site)) }
+
+test "a new piece starts where it was let go, and sinks with its own arm only" {
+  var game = Game.new(:creek, 1)
+  place_straight(edit game, 3)
+  expect pose_of(game).left == [0.0, -10.0, -20.0] and pose_of(game).right == [0.0, -10.0]
+  wait_for_swing(edit game)
+  expect pose_of(game).left == [0.0, -40.0, -90.0] and pose_of(game).right == [0.0, -10.0]
+}
+
+test "the arms stay in the picture, however far they rise or droop" {
+  site = each(Site.all)
+  var game = Game.new(site, 1)
+  aims = each(true, false)
+  for _ in 0..site.span {
+    if aims { place_well(edit game, 1) } else { place_straight(edit game, 1) }
+    wait_for_swing(edit game)
+    pose = pose_of(game)
+    expect (pose.left + pose.right).all(height => 2.0 <= pose.row_of(height) <= 15.01)
+  }
+}
