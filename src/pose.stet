@@ -53,3 +53,14 @@ pub fn Pose.heights(self, bank: Bank) -> [F64] {
 
 // In rows from the top of the picture.
 pub fn Pose.row_of(self, height: F64) -> F64 { F64(@stage.road_row) - height / @mm_per_row }
+
+// The row of the road's surface in a column, once both arms are finished.
+pub fn Pose.surface_row(self, column: Int) -> F64 {
+  if not @stage.left_edge <= column < @stage.right_edge { return @row_of(0.0) }
+  columns = @stage.segment_columns
+  is_on_left = column < @stage.left_edge + (@left.size - 1) * columns
+  offset = if is_on_left { column - @stage.left_edge } else { @stage.right_edge - 1 - column }
+  heights = @heights(if is_on_left { :left } else { :right })
+  (inner, outer) = (heights[offset / columns], heights[offset / columns + 1])
+  @row_of(inner + (outer - inner) * (F64(offset % columns) + 0.5) / F64(columns))
+}

@@ -4,6 +4,7 @@ import ./deck
 import ./game { Game }
 import ./landscape
 import ./pose { Pose }
+import ./report
 import ./stage { Stage }
 
 pub fn draw(edit frame: Frame, game: Game) {
@@ -15,5 +16,6 @@ pub fn draw(edit frame: Frame, game: Game) {
   deck.draw_forecast(edit picture, pose, game)
   deck.draw_crane(edit picture, pose, game)
   deck.draw_arms(edit picture, pose)
+  report.draw_truck(edit picture, pose, game)
   picture.show(edit frame)
 }

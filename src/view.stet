@@ -5,6 +5,7 @@ import ./app { App }
 import ./color
 import ./game { tick_time }
 import ./instruments
+import ./report
 import ./scene
 
 const min_columns = 76
@@ -29,7 +30,14 @@ pub fn show(edit app: App) {
 fn show_game(app: App) {
   board(1, (edit frame) => instruments.draw_header(edit frame, app.game))
   ui.canvas((edit frame) => scene.draw(edit frame, app.game))
-  board(instruments.rows, (edit frame) => instruments.draw(edit frame, app.game))
+  board(instruments.rows, (edit frame) => {
+    if app.game.truck_position() is none {
+      instruments.draw(edit frame, app.game)
+    } else {
+      report.draw_log(edit frame, app.game)
+    }
+  })
+
   ui.row(padding: (1, 0), style: color.on_board(color.plain), () => ui.key_help())
 }
 

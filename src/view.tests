@@ -1,6 +1,7 @@
 // A Session runs the view with no terminal.
 import ./survey
 import ./arm
+import ./truck
 
 const right = "\x1b[C"
 const escape = "\x1b"
@@ -168,4 +169,25 @@ test "the picture shows the segment rocking, and the forecast with it" {
   }
 
   expect pictures.size == 3
+}
+
+test "the truck calls out each joint, and leaves every reading on the screen" {
+  var player = Player.new((min_columns, min_rows))
+  player.press(right.repeat(each(0, 3, 4)) + " ")
+  player.finish_arms(aims: each(true, false))
+  middle = player.app.game.bridge.left.size()
+  bumps = truck.readings(player.app.game.bridge)
+  for joint in 0..bumps.size {
+    player.skip_until(now => now.joints_crossed() == joint + 1)
+    place = if joint == middle { "The middle" } else { "Joint {joint + 1}" }
+    expect player.screen().contains("Truck: {place}, {bumps[joint].severity()}")
+  }
+
+  player.skip_until(now => now.phase is :over)
+  screen = player.screen()
+  lines = screen.lines()
+  var expected = bumps.map(bump => instruments.signed(bump.kink))
+  expect lines[min_rows - 3].words().first() == expected[middle][..]
+  expected[middle] = "│"
+  expect lines[min_rows - 4].words().list() == ["mm/m"] + expected.map(word => word[..])
 }
