@@ -57,8 +57,9 @@ fn advice(game: Game) -> (Text, Rgb) {
     return ("{progress} Aim high: this joint will sag by {sag} mm/m.", color.plain)
   }
 
+  if game.phase is :over { return ("The crew has stopped work.", color.muted) }
   match game.last_release {
-    none => ("The crane is lifting the first segment.", color.muted)
+    none => ("The crane is ready with the first segment.", color.muted)
     some(:fell(_, _)) => ("Too steep for the bolts! That segment is in the river.", color.bad)
     some(:fixed(bank)) => ("Fixed. The {bank} arm takes the weight.", color.muted)
   }

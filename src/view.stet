@@ -2,6 +2,7 @@
 import extra/term_ui as ui
 import extra/tui
 import ./app { App }
+import ./cards
 import ./color
 import ./game { tick_time }
 import ./instruments
@@ -29,7 +30,11 @@ pub fn show(edit app: App) {
 
 fn show_game(app: App) {
   board(1, (edit frame) => instruments.draw_header(edit frame, app.game))
-  ui.canvas((edit frame) => scene.draw(edit frame, app.game))
+  ui.canvas((edit frame) => {
+    scene.draw(edit frame, app.game)
+    cards.draw(edit frame, app)
+  })
+
   board(instruments.rows, (edit frame) => {
     if app.game.truck_position() is none {
       instruments.draw(edit frame, app.game)

@@ -191,3 +191,34 @@ test "the truck calls out each joint, and leaves every reading on the screen" {
   expected[middle] = "│"
   expect lines[min_rows - 4].words().list() == ["mm/m"] + expected.map(word => word[..])
 }
+
+test "the verdict gives the stars, and the briefing remembers them" {
+  var player = Player.new()
+  expect player.screen().contains("1. Miller's Creek  ☆☆☆")
+  player.press(" ")
+  player.finish_arms(aims: true)
+  expect not player.screen().contains("THE TIPS")
+  player.press("\r")
+  expect player.screen().contains("THE TIPS MEET!  ★★★")
+  player.press(escape)
+  expect player.screen().contains("1. Miller's Creek  ★★★")
+}
+
+test "a miss says how far off the tips were" {
+  var player = Player.new()
+  player.press(" ")
+  player.finish_arms(aims: false)
+  player.press("\r")
+  expect player.screen().contains("THE TIPS MISSED")
+  expect player.screen().contains("Height off by 0 mm (±150), slope by 120 mm/m (±20)")
+}
+
+test "an unfinished bridge says what stopped it" {
+  drops = each(0, 5)
+  var player = Player.new()
+  player.press(" ")
+  for _ in 0..drops { player.place_at(70) }
+  player.skip_until(now => now.phase is :over)
+  expect player.screen().contains(if drops == 0 { "THE STORM IS HERE" } else { "TOO FEW SEGMENTS" })
+  expect player.screen().contains("still needs 8 segments")
+}

@@ -1,0 +1,88 @@
+// The notices that lie over the picture: the briefing, the pause and the verdict.
+import extra/tui { Frame }
+import ./app { App }
+import ./color { Rgb, on_board }
+import ./game { Ending, Game }
+import ./site { tolerance }
+import ./truck { Stars }
+
+type Line { text: Text, ink: Rgb = color.plain }
+
+pub fn draw(edit frame: Frame, app: App) {
+  match app.mode {
+    :choosing => draw_centered(edit frame, briefing(app))
+    :paused => draw_centered(edit frame, [Line { text: "Paused. The storm will wait." }])
+    :playing => if app.game.ending() is some(ending) {
+      draw_card(edit frame, 0, verdict(app.game, ending))
+    }
+  }
+}
+
+fn draw_centered(edit frame: Frame, lines: [Line]) {
+  draw_card(edit frame, (frame.rows - lines.size - 2) / 2, lines)
+}
+
+// The first line is the heading.
+fn draw_card(edit frame: Frame, top: Int, lines: [Line]) {
+  width = 2 + (lines.map(line => line.text.char_count()).max() else panic("a card has a heading"))
+  left = (frame.columns - width - 2) / 2
+  border = on_board(color.muted)
+  frame.put(left, top, "╭{"─".repeat(width)}╮", border)
+  for index, line in lines {
+    row = top + 1 + index
+    frame.put(left, row, "│{" ".repeat(width)}│", border)
+    indent = 1 + (width - line.text.char_count()) / 2
+    frame.put(left + indent, row, line.text, on_board(line.ink, bold: index == 0))
+  }
+
+  frame.put(left, top + lines.size + 1, "╰{"─".repeat(width)}╯", border)
+}
+
+fn briefing(app: App) -> List<Line> {
+  site = app.site()
+  hint = if site.has_mark {
+    "Press when the yellow needle reaches the surveyor's ▼."
+  } else {
+    "No surveyor's mark here. Keep both gaps small."
+  }
+
+  [
+    Line { text: "M E E T   I N   T H E   M I D D L E", ink: color.caution },
+    Line { text: "" },
+    Line { text: "Space fixes the swinging segment, for good." },
+    Line { text: "Aim high: each new piece makes the earlier ones sag." },
+    Line { text: "The dots and the gaps show how the arms will end up." },
+    Line { text: hint },
+    Line { text: "" },
+    Line {
+      text: "◀  {Int(site) + 1}. {site.title}  {star_row(app.best_stars(site))}  ▶",
+      ink: color.good,
+    },
+    Line { text: "{site.span} segments across, {site.spares} to spare", ink: color.muted },
+  ]
+}
+
+fn star_row(stars: Stars) -> Text { "★".repeat(stars) + "☆".repeat(3 - stars) }
+
+fn verdict(game: Game, ending: Ending) -> List<Line> {
+  bridge = game.bridge
+  unfinished = Line {
+    text: "The gap still needs {bridge.still_needed().with_noun("segment", "segments")}.",
+  }
+
+  match ending {
+    :closed => [
+      Line { text: "THE TIPS MEET!  {star_row(truck.stars(bridge))}", ink: color.good },
+      tip_gaps(game),
+    ]
+    :missed => [Line { text: "THE TIPS MISSED", ink: color.bad }, tip_gaps(game)]
+    :short => [Line { text: "TOO FEW SEGMENTS ARE LEFT", ink: color.bad }, unfinished]
+    :storm => [Line { text: "THE STORM IS HERE", ink: color.bad }, unfinished]
+  }
+}
+
+fn tip_gaps(game: Game) -> Line {
+  (gap, limit) = (game.bridge.mismatch(), tolerance(game.bridge.site))
+  height = "Height off by {gap.height.abs()} mm (±{limit.height})"
+  Line { text: "{height}, slope by {gap.slope.abs()} mm/m (±{limit.slope})" }
+}
