@@ -58,6 +58,13 @@ pub fn Picture.wash(edit self, column: Int, top: F64, ink: Rgb) {
   }
 }
 
+pub fn Picture.tint(edit self, toward: Rgb, share: F64) {
+  for edit cell in @cells {
+    cell.ink = cell.ink.toward(toward, share)
+    cell.paper = cell.paper.toward(toward, share)
+  }
+}
+
 // Writes over what's there and keeps its background. A space leaves its cell alone.
 pub fn Picture.write(edit self, column: Int, row: Int, text: Str, ink: Rgb) {
   for offset, glyph in text.char_list() {

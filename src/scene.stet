@@ -6,11 +6,13 @@ import ./landscape
 import ./pose { Pose }
 import ./report
 import ./stage { Stage }
+import ./storm
 
 pub fn draw(edit frame: Frame, game: Game) {
   site = game.bridge.site
   stage = Stage.new(frame.columns, frame.rows, site)
   var picture = landscape.backdrop(stage, site, game.time)
+  storm.draw(edit picture, stage, game.wind(), game.time)
   landscape.draw_cliffs(edit picture, stage, site)
   pose = Pose.new(game, stage)
   deck.draw_forecast(edit picture, pose, game)
