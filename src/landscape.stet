@@ -1,4 +1,5 @@
 // The sky, the hills, the river and the cliffs.
+import colors { ColorSupport }
 import ./bridge { Bank }
 import ./color { Rgb, rgb }
 import ./picture { Picture }
@@ -16,6 +17,13 @@ table palette(site: Site) -> Palette {
   :gorge  => Palette { sky: rgb(0x0d1830), horizon: rgb(0x44607f), hills: rgb(0x162336), rock: rgb(0x535c69) }
 }
 
+// Blended colors turn muddy on a terminal that has to round them, so it gets a flat sky and grays.
+table palette_on(support: ColorSupport, site: Site) -> Palette {
+  :true_color | _ => palette(site)
+  :ansi256    | _ => Palette { sky: rgb(0x005f87), horizon: rgb(0x005f87), hills: rgb(0x262626), rock: rgb(0x808080) }
+  _           | _ => Palette { sky: rgb(0x000000), horizon: rgb(0x000000), hills: rgb(0x000000), rock: rgb(0x808080) }
+}
+
 const shadow = rgb(0x10131a)
 const water = rgb(0x1f5f9f)
 const foam = rgb(0x8fc7ee)
@@ -25,10 +33,10 @@ const pine = rgb(0x2f9a55)
 // The water moves slowly, since each row that changes is sent to the terminal whole.
 const ripple_time = 400ms
 
-pub fn backdrop(stage: Stage, site: Site, time: Duration) -> Picture {
-  colors = palette(site)
+pub fn backdrop(stage: Stage, site: Site, time: Duration, support: ColorSupport) -> Picture {
+  shades = palette_on(support, site)
   var picture = Picture.new(stage.columns, stage.rows, row => {
-    colors.sky.toward(colors.horizon, min(F64(row) / F64(stage.road_row + 3), 1.0))
+    shades.sky.toward(shades.horizon, min(F64(row) / F64(stage.road_row + 3), 1.0))
   })
 
   rows = F64(stage.rows)
@@ -36,8 +44,11 @@ pub fn backdrop(stage: Stage, site: Site, time: Duration) -> Picture {
     along = 80.0 * F64(column) / F64(stage.columns) + 37.0 * F64(Int(site))
     far_ridge = rows * (0.5 + 0.1 * rolling(along * 0.13))
     near_ridge = rows * (0.77 + 0.06 * rolling(along * 0.19 + 5.0))
-    picture.wash(column, far_ridge, colors.hills.toward(colors.horizon, 0.45))
-    picture.wash(column, near_ridge, colors.hills)
+    if support is :true_color {
+      picture.wash(column, far_ridge, shades.hills.toward(shades.horizon, 0.45))
+    }
+
+    if support is :true_color | :ansi256 { picture.wash(column, near_ridge, shades.hills) }
     picture.wash(column, F64(stage.river_row()), water)
     for row in stage.river_row()..stage.rows {
       if scatter(column - time.ms() / ripple_time.ms(), row) % 9 == 0 {
@@ -49,8 +60,8 @@ pub fn backdrop(stage: Stage, site: Site, time: Duration) -> Picture {
   picture
 }
 
-pub fn draw_cliffs(edit picture: Picture, stage: Stage, site: Site) {
-  rock = palette(site).rock
+pub fn draw_cliffs(edit picture: Picture, stage: Stage, site: Site, support: ColorSupport) {
+  rock = palette_on(support, site).rock
   for bank in Bank.all {
     for row in stage.road_row..stage.rows {
       depth = row - stage.road_row

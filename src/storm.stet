@@ -17,11 +17,14 @@ const step_time = 100ms
 const steps_between_bolts = 37
 const wind_for_lightning = 0.6
 
+// It darkens in steps, since each one changes every cell.
+pub fn darken(edit picture: Picture, wind: F64) {
+  picture.tint(gloom, 0.55 * (wind * 25.0).floor() / 25.0)
+}
+
 // `wind` goes from 0 at the start to 1 when the storm arrives.
 pub fn draw(edit picture: Picture, stage: Stage, wind: F64, time: Duration) {
   step = time.ms() / step_time.ms()
-  picture.tint(gloom, 0.55 * (wind * 25.0).floor() / 25.0)
-
   if wind > wind_for_lightning and step % steps_between_bolts < 3 {
     draw_bolt(edit picture, stage, step / steps_between_bolts)
   }

@@ -1,4 +1,5 @@
 // How the screen is laid out, and what each key does.
+import colors { ColorSupport }
 import extra/term_ui as ui
 import extra/tui
 import ./app { App }
@@ -13,13 +14,13 @@ const min_columns = 76
 const min_rows = 22
 
 // This runs again after every key or timer, so the state changes only inside handlers.
-pub fn show(edit app: App) {
+pub fn show(edit app: App, support: ColorSupport) {
   ui.with_size((columns, rows) => {
     if columns < min_columns or rows < min_rows {
       // The game waits, since its timer isn't running.
       ui.text("Make the window at least {min_columns} by {min_rows}, or press q to quit.")
     } else {
-      show_game(app)
+      show_game(app, support)
       handle_keys(edit app)
       if app.mode is :playing and ui.every("tick", tick_time) { app.tick() }
     }
@@ -28,10 +29,10 @@ pub fn show(edit app: App) {
   if ui.is_pressed(:char('q'), help: "quit") { ui.quit() }
 }
 
-fn show_game(app: App) {
+fn show_game(app: App, support: ColorSupport) {
   board(1, (edit frame) => instruments.draw_header(edit frame, app.game))
   ui.canvas((edit frame) => {
-    scene.draw(edit frame, app.game)
+    scene.draw(edit frame, app.game, support)
     cards.draw(edit frame, app)
   })
 

@@ -6,7 +6,7 @@ import ./truck
 const right = "\x1b[C"
 const escape = "\x1b"
 
-type Player { app: App, session: ui.Session }
+type Player { app: App, session: ui.Session, support: ColorSupport = :true_color }
 
 fn Player.new(size: (Int, Int) = (80, 24)) -> Player {
   var player = Player { app: App.new(1), session: ui.Session.new(size) }
@@ -15,8 +15,11 @@ fn Player.new(size: (Int, Int) = (80, 24)) -> Player {
 }
 
 fn Player.screen(edit self) -> Text {
+  support = @support
   edit app = @app
-  @session.render((edit provider) => with ui.View = edit provider { show(edit app) }).text()
+  @session
+    .render((edit provider) => with ui.View = edit provider { show(edit app, support) })
+    .text()
 }
 
 fn Player.press(edit self, keys: Str) {
@@ -221,4 +224,12 @@ test "an unfinished bridge says what stopped it" {
   player.skip_until(now => now.phase is :over)
   expect player.screen().contains(if drops == 0 { "THE STORM IS HERE" } else { "TOO FEW SEGMENTS" })
   expect player.screen().contains("still needs 8 segments")
+}
+
+test "a terminal with few colors gets no hills to mistake for the bridge" {
+  var player = Player.new()
+  player.press(" ")
+  expect player.screen().lines()[12..17].any(line => line.contains("▃"))
+  player.support = each(:ansi16, :no_color)
+  expect not player.screen().lines()[12..17].any(line => line.contains("▃"))
 }
