@@ -39,7 +39,8 @@ fn segments(pose: Pose, bank: Bank, heights: [F64]) -> List<Segment> {
 // A steep segment is drawn thicker, so that its columns still touch.
 fn draw_segment(edit picture: Picture, pose: Pose, segment: Segment, ink: Rgb) {
   columns = pose.stage.segment_columns
-  thickness = max(1.0, (segment.outer - segment.inner).abs() / F64(columns) + 0.5)
+  usual = max(1.0, F64(pose.stage.rows) / 24.0)
+  thickness = max(usual, (segment.outer - segment.inner).abs() / F64(columns) + 0.5)
   for offset in 0..columns {
     top = segment.row_at(offset, columns)
     column = pose.stage.column_from(segment.bank, segment.index * columns + offset)

@@ -35,8 +35,8 @@ fn felt_so_far(game: Game) -> List<Bump> {
 pub fn draw_truck(edit picture: Picture, pose: Pose, game: Game) {
   position = game.truck_position() else return
   stage = pose.stage
-  front = stage.left_edge
-    + (position * F64(stage.segment_columns)).floor().to_int_clamped(-stage.columns, stage.columns)
+  driven = (position * F64(stage.segment_columns)).floor().to_int() else panic("it's finite")
+  front = min(stage.left_edge + driven, stage.columns - 2)  // It parks within sight.
   var ground = min(pose.surface_row(front - 1), pose.surface_row(front - 4)), cry = ""
   felt = felt_so_far(game)
   if felt.last() is some(bump) and position - F64(felt.size - 1) < bounce_share {

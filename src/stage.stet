@@ -18,7 +18,8 @@ pub data Stage {
 }
 
 pub fn Stage.new(columns: Int, rows: Int, site: Site) -> Stage {
-  segment_columns = max((columns - 2 * min_bank_columns) / site.span, 1)
+  bank_columns = max(columns / 12, min_bank_columns)
+  segment_columns = max((columns - 2 * bank_columns) / site.span, 1)
   gap = segment_columns * site.span
   left_edge = (columns - gap) / 2
   road_row = (F64(rows) * road_share).round().to_int_clamped(0, rows)

@@ -1,4 +1,5 @@
 // A Session runs the view with no terminal.
+import ./site { Site }
 import ./survey
 import ./arm
 import ./truck
@@ -232,4 +233,37 @@ test "a terminal with few colors gets no hills to mistake for the bridge" {
   expect player.screen().lines()[12..17].any(line => line.contains("▃"))
   player.support = each(:ansi16, :no_color)
   expect not player.screen().lines()[12..17].any(line => line.contains("▃"))
+}
+
+test "the truck parks within sight in any window" {
+  var player = Player.new(each((76, 22), (80, 24), (200, 55)))
+  player.press(" ")
+  player.finish_arms(aims: true)
+  player.press("\r")
+  expect player.screen().contains("████▙▖")
+}
+
+// Each step waits, and then presses a key. Most presses are Space, so that bridges get finished.
+test "any play can be drawn in a window of any size" (
+  site: Site,
+  columns: u8,
+  rows: u8,
+  steps: [(u8, u8); 24],
+) {
+  set_time_limit(120s)
+  var player = Player.new()
+  player.press(right.repeat(Int(site)) + " ")
+  player.session.resize((60 + Int(columns) % 70, 16 + Int(rows) % 24))
+  for (wait, choice) in steps {
+    for _ in 0..50 + Int(wait) % 60 { player.app.tick() }
+    events = player.session.active_events()
+    if choice < 250 {
+      player.session.send_keys(" ")
+    } else {
+      player.session.send_event(events[choice % events.size])
+    }
+
+    screen = player.screen()
+    expect screen.contains("Storm in") or screen.contains("Make the window")
+  }
 }
