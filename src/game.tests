@@ -1,4 +1,5 @@
 import ./players { drop_segments, place_straight, place_well, wait_for_angle, wait_for_end }
+import ./site { tolerance }
 
 test "a press fixes the angle that the crane has, and a second press does nothing" {
   var game = Game.new(:creek, 1)
@@ -98,4 +99,23 @@ test "a beginner usually closes the first site, and the last one takes practice"
   expect closings(:creek, 80ms) >= 30
   expect closings(:gorge, 80ms) <= 16
   expect closings(:gorge, 25ms) >= 30
+}
+
+// The briefing tells a player who has no mark to keep both gaps small.
+test "the sites with no mark can be closed by the gauges alone" {
+  site = each(Site.canyon, Site.gulch, Site.gorge)
+  var game = Game.new(site, each(1, 2, 3))
+  limit = tolerance(site)
+  for _ in 0..site.span {
+    target = List.filled_by(121, i => Angle(i - 60)).min_by(angle => {
+      gap = survey.forecast(game.bridge, angle).mismatch()
+      max(gap.height.abs() * limit.slope, gap.slope.abs() * limit.height)
+    })
+
+    wait_for_angle(edit game, target else panic("there are angles"))
+    game.release()
+  }
+
+  wait_for_end(edit game)
+  expect game.ending() == :closed
 }

@@ -1,6 +1,5 @@
 // Types into the built program, PROGRAM, on a terminal of its own, and checks what it draws.
-//
-// Keep this to starting, a key or two and quitting. Test whole screens with a ui.Session.
+// It holds Space down for a whole bridge, which then droops and misses.
 import exec
 import net
 import settings
@@ -8,8 +7,12 @@ import tasks
 import extra/tui
 
 // Plays the program's output on `screen`, which is a terminal emulator, until that shows `text`.
-fn wait_for(terminal: net.Conn, edit screen: tui.Pane, text: Str) {
+// It types `held_keys` again after each piece of output.
+fn wait_for(terminal: net.Conn, edit screen: tui.Pane, text: Str, held_keys: Str = "") {
+  deadline = Clock.monotonic() + 60s
   while not screen.frame(0).text().contains(text) {
+    if Clock.monotonic() > deadline { panic("it never showed {text}: {screen.frame(0).text()}") }
+    if not held_keys.is_empty() { terminal.add(held_keys.bytes) }
     output = tasks.limit_waits(10s, () => terminal.next()) catch _ { none }
     _ = screen.push(output else panic("it didn't show {text}, but {screen.frame(0).text()}"))
   }
@@ -31,6 +34,9 @@ fn main() {
   wait_for(terminal, edit screen, "Miller's Creek")
   terminal.add(" ".bytes)
   wait_for(terminal, edit screen, "fix the segment")
+  wait_for(terminal, edit screen, "Truck:", held_keys: " ")
+  wait_for(terminal, edit screen, "THE TIPS MISSED")
+  wait_for(terminal, edit screen, "I'm across")
   terminal.add("q".bytes)
 
   // Read to the end, since it can't end while the terminal's buffer is full.
