@@ -19,3 +19,19 @@
    the tolerance that I'm shown.
 6. The angle that I get is the one on the screen when I press the key.
 7. The truck reports every bump, whether the tips met or missed.
+
+## Other rules that a player would notice
+- A segment is 5 m long. A joint that carries n segments sags by the site's flex times n², in mm/m.
+  The swinging segment weighs on the crane and not the arm, and the truck's weight is ignored.
+- The left bank goes first, and gets the extra segment of an odd span. After a segment falls, it's
+  still the same bank's turn.
+- The height gap is the left tip minus the right one. The slope gap is positive if the tips would
+  meet in a crest. A gap that equals its tolerance passes.
+- The truck's readings are positive in a dip, and negative on a crest.
+- Space does nothing while an arm settles, during the drive, or on the verdict.
+- The storm's clock runs while an arm settles, and stops once the last segment is fixed.
+- The game waits while it's paused or suspended, or the window is too small. On a terminal that
+  can't keep up it slows down, and skips nothing.
+- Every site is open from the start. The best stars last until the program ends, and aren't saved.
+- Heights are exaggerated in the picture, which zooms out to keep a stray arm in sight.
+- Lightning is a thin bolt, and the screen never flashes.
