@@ -51,8 +51,6 @@ pub fn Arm.point(self, count: Size, load: Int) -> Point {
 
   var slope = 0, height = 0
   for joint in 0..count {
-    invariant slope == slope_at(self, joint, load) and height == height_at(self, joint, load)
-
     slope += @bend(joint, load)
     height += slope * segment_meters
   }

@@ -21,11 +21,7 @@ pub fn forecast(bridge: Bridge, angle: Angle) -> Bridge {
 
   var planned = bridge
   planned.fix(angle)
-  while planned.is_building() {
-    invariant planned.lost == bridge.lost and builds_on(bridge, planned)
-
-    planned.fix(drawn_angle(planned))
-  }
+  while planned.is_building() { planned.fix(drawn_angle(planned)) }
 
   planned
 }

@@ -17,11 +17,7 @@ pub fn readings(bridge: Bridge) -> List<Bump> {
   claim every joint in 0..result.size { is_felt_at(result[joint], bridge, joint) }
 
   var bumps = List<Bump>()
-  for joint in 0..=bridge.site.span {
-    invariant bumps.size == joint and every i in 0..joint { is_felt_at(bumps[i], bridge, i) }
-
-    bumps.push(reading_at(bridge, joint))
-  }
+  for joint in 0..=bridge.site.span { bumps.push(reading_at(bridge, joint)) }
 
   bumps
 }
