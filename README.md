@@ -31,8 +31,8 @@ It needs a UTF-8 terminal of at least 76 by 22, and looks best in 24-bit color.
 These hold for every call that returns.
 
 - During an attempt, a fixed joint never changes, and time, wind and the truck never move an arm.
-- A press fixes the crane's current angle to the arm whose turn it is, if the bolts reach that far,
-  and leaves the other arm alone.
+- Letting go of a swinging segment fixes it at the crane's current angle, if the bolts reach that
+  far, on the arm whose turn it is. The other arm is left alone.
 - A new piece lowers and tilts down every earlier piece of its arm.
 - An error at one joint changes nothing before it, and grows steadily with the distance beyond it.
 - The banks take turns. Every segment is in the supply, in an arm or in the river. The work is called
