@@ -6,12 +6,16 @@ import ./truck { Stars }
 
 pub type Mode = choosing | playing | paused
 
+// When a tick ran, by the screen's clock, and the game as it was until then.
+type Tick { time: Duration, before: Game }
+
 // While a site is being chosen, `game` is the one that's about to start there.
 pub type App {
   pub readonly game: Game,
   pub readonly mode: Mode = :choosing,
   best: Map<Site, Stars> = Map(),
   seeds: random.Rng,
+  last_tick: Tick? = none,  // It's forgotten once anything else changes the game.
 }
 
 pub fn App.new(seed: u64) -> App {
@@ -28,11 +32,13 @@ pub fn App.choose(edit self, offset: Int) {
   site = Site.all[(Int(@site()) + offset).floor_mod(Site.all.size)]
   @game = Game.new(site, @seeds.next())
   @mode = :choosing
+  @last_tick = none
 }
 
 pub fn App.start(edit self) {
   @game = Game.new(@site(), @seeds.next())
   @mode = :playing
+  @last_tick = none
 }
 
 pub fn App.toggle_pause(edit self) {
@@ -44,14 +50,38 @@ pub fn App.toggle_pause(edit self) {
 }
 
 pub fn App.release(edit self) {
-  if @mode is :playing { @game.release() }
+  if @mode is not :playing { return }
+  @game.release()
+  @last_tick = none
 }
 
-pub fn App.skip_drive(edit self) { @game.skip_drive() }
+// A key that comes while the terminal is behind is delivered at the same instant as the overdue
+// tick, and after it. The player hasn't seen that tick, so the press is put before it.
+pub fn App.release_at(edit self, now: Duration) {
+  if @mode is :playing and @last_tick is some(tick) and tick.time == now {
+    @game = tick.before
+    @release()
+    @tick_at(now)
+  } else {
+    @release()
+  }
+}
+
+pub fn App.skip_drive(edit self) {
+  @game.skip_drive()
+  @last_tick = none
+}
+
+pub fn App.tick_at(edit self, now: Duration) {
+  before = @game
+  @tick()
+  @last_tick = Tick { time: now, before }
+}
 
 pub fn App.tick(edit self) {
   if @mode is not :playing { return }
   @game.tick()
+  @last_tick = none
 
   // The stars count as soon as the tips meet, even if the player doesn't wait for the truck.
   earned = truck.stars(@game.bridge)

@@ -22,7 +22,7 @@ pub fn show(edit app: App, support: ColorSupport) {
     } else {
       show_game(app, support)
       handle_keys(edit app)
-      if app.mode is :playing and ui.every("tick", tick_time) { app.tick() }
+      if app.mode is :playing and ui.every("tick", tick_time) { app.tick_at(ui.elapsed()) }
     }
   })
 
@@ -79,7 +79,7 @@ fn handle_menu_keys(edit app: App) {
 fn handle_game_keys(edit app: App) {
   match app.game.phase {
     :settling | :swinging => {
-      if ui.is_pressed(:char(' '), help: "fix the segment") { app.release() }
+      if ui.is_pressed(:char(' '), help: "fix the segment") { app.release_at(ui.elapsed()) }
       if ui.is_pressed(:char('p'), help: "pause") { app.toggle_pause() }
     }
     :driving => if ui.is_pressed(:enter, help: "skip the drive") { app.skip_drive() }

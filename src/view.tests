@@ -18,9 +18,11 @@ fn Player.new(size: (Int, Int) = (80, 24)) -> Player {
 fn Player.screen(edit self) -> Text {
   support = @support
   edit app = @app
-  @session
-    .render((edit provider) => with ui.View = edit provider { show(edit app, support) })
-    .text()
+  frame =
+    @session.render((edit provider) => with ui.View = edit provider { show(edit app, support) })
+
+  @session.advance(1us)  // As on a real terminal, no two frames are drawn at the same instant.
+  frame.text()
 }
 
 fn Player.press(edit self, keys: Str) {
@@ -121,6 +123,44 @@ test "Space fixes the angle that's on the screen, even between two ticks" {
   player.press(" ")
   expect player.app.game.bridge.left.joints == [arm.Angle(seen)]
   expect player.reading("Angle") == seen
+}
+
+// A terminal that has fallen behind delivers the tick that's due and then the key, with no frame
+// between them.
+test "Space fixes the angle that's on the screen, even if a tick is overdue" {
+  var player = Player.new()
+  player.press(" ")
+  player.skip_until(now => now.phase is :swinging)
+  player.wait(each(0ms, 100ms, 500ms))
+  seen = player.reading("Angle") else panic("no angle is shown")
+  time = player.app.game.time
+  player.session.advance(each(tick_time, 1s))
+  player.press(each(" ", "  "))
+  expect player.app.game.bridge.left.joints == [arm.Angle(seen)]
+  expect player.app.game.bridge.supply == 11 and player.app.game.time == time + tick_time
+}
+
+test "Space can't fix a segment that hasn't been seen to swing, and holding it doesn't stop time" {
+  var player = Player.new()
+  player.press(" ")
+  player.skip_until(now => now.time == game.settling_time - 2 * tick_time)
+  for _ in 0..2 {
+    player.session.advance(tick_time)
+    player.press(" ")
+  }
+
+  expect player.app.game.phase is :swinging and player.app.game.bridge.supply == 12
+}
+
+test "on a terminal that can't keep up, the game slows down and skips nothing" {
+  var player = Player.new()
+  player.press(" ")
+  for _ in 0..3 {
+    player.session.advance(1s)
+    _ = player.screen()
+  }
+
+  expect player.app.game.time == 3 * tick_time
 }
 
 test "the last segment closes the bridge exactly when the gaps shown are within the tolerance shown" {
