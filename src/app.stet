@@ -53,6 +53,10 @@ pub fn App.release(edit self) {
   if @mode is not :playing { return }
   @game.release()
   @last_tick = none
+
+  // The stars count as soon as the tips meet, even if the player doesn't wait for the truck.
+  earned = truck.stars(@game.bridge)
+  if earned > @best_stars(@site()) { @best[@site()] = earned }
 }
 
 // A key that comes while the terminal is behind is delivered at the same instant as the overdue
@@ -82,8 +86,4 @@ pub fn App.tick(edit self) {
   if @mode is not :playing { return }
   @game.tick()
   @last_tick = none
-
-  // The stars count as soon as the tips meet, even if the player doesn't wait for the truck.
-  earned = truck.stars(@game.bridge)
-  if earned > @best_stars(@site()) { @best[@site()] = earned }
 }

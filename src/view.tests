@@ -307,3 +307,14 @@ test "any play can be drawn in a window of any size" (
     expect screen.contains("Storm in") or screen.contains("Make the window")
   }
 }
+
+test "the stars are kept, however soon after the last segment the player leaves" {
+  var player = Player.new()
+  player.press(" ")
+  while player.app.game.bridge.is_building() {
+    player.place_at(survey.best_angle(player.app.game.bridge))
+  }
+
+  player.press(each(escape, "r"))
+  expect player.app.best_stars(:creek) == 3
+}
