@@ -25,6 +25,9 @@ pub type Bridge {
   claim 0 <= @left.joints.size - @right.joints.size <= 1
   claim @left.joints.size + @right.joints.size <= @site.span
 
+  // Both arms give as much as the site's steel does.
+  claim @left.flex == @site.flex and @right.flex == @site.flex
+
   claim every method { builds_on(old self, self) }
 
 // Whether `after` has every joint of `before`, unchanged.
@@ -40,7 +43,13 @@ spec fn extends(before: Arm, after: Arm) -> Bool {
     and every i in 0..before.joints.size { after.joints[i] == before.joints[i] }
 }
 
+pub spec fn is_unstarted(bridge: Bridge, site: Site) -> Bool {
+  bridge.site == site and bridge.supply == site.span + site.spares
+}
+
 pub fn Bridge.new(site: Site) -> Bridge {
+  claim is_unstarted(result, site)
+
   Bridge { site, left: Arm.new(site.flex), right: Arm.new(site.flex), supply: site.supply() }
 }
 
@@ -60,12 +69,18 @@ pub fn Bridge.full_size(self, bank: Bank) -> Size {
 }
 
 pub fn Bridge.next_bank(self) -> Bank {
+  claim (result is :right) == (@right.joints.size < @left.joints.size)
+
   if @left.size() == @right.size() { :left } else { :right }
 }
 
 pub fn Bridge.still_needed(self) -> Size { @site.span - @left.size() - @right.size() }
 
-pub fn Bridge.is_building(self) -> Bool { 0 < @still_needed() <= @supply }
+pub fn Bridge.is_building(self) -> Bool {
+  claim result == (not is_complete(self) and @lost <= @site.spares)
+
+  0 < @still_needed() <= @supply
+}
 
 // Fixes the next segment to the arm whose turn it is.
 pub fn Bridge.fix(edit self, angle: Angle) {

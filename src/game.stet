@@ -1,7 +1,7 @@
 // One attempt at one site, from the first lift to the truck's report.
 import random
 import ./arm { Angle }
-import ./bridge { Bank, Bridge, builds_on }
+import ./bridge { Bank, Bridge, builds_on, is_unstarted }
 import ./crane { Crane }
 import ./site { Site, weather }
 import ./survey
@@ -38,7 +38,12 @@ pub type Game {
   claim if @phase is :driving { @bridge.still_needed() == 0 }
   claim every method { builds_on((old self).bridge, @bridge) }
 
+  // Neither time, the wind nor the truck moves an arm or takes a segment.
+  claim every method except [release] { @bridge == old @bridge }
+
 pub fn Game.new(site: Site, seed: u64) -> Game {
+  claim is_unstarted(result.bridge, site)
+
   var rng = random.new(seed)
   Game { bridge: Bridge.new(site), crane: Crane.new(edit rng), rng }
 }
@@ -68,19 +73,29 @@ pub fn Game.outlook(self) -> Bridge? {
   if @bridge.still_needed() == 0 { @bridge } else { none }
 }
 
+// Whether `after` is the bridge that a press should leave, in a game that stood at `before`. Only a
+// swinging segment can be let go. It leaves the supply, for the river or for the arm whose turn it
+// is.
+pub spec fn is_press_outcome(before: Game, after: Bridge) -> Bool {
+  was = before.bridge
+  if before.phase is not :swinging { return after == was }
+  if after.supply != was.supply - 1 { return false }
+  angle = Angle.of(before.crane.angle)
+    else return after.lost == was.lost + 1 and after.left == was.left and after.right == was.right
+  after.lost == was.lost
+    and if was.left.joints.size == was.right.joints.size {
+      after.left.joints == was.left.joints + [angle] and after.right == was.right
+    } else {
+      after.right.joints == was.right.joints + [angle] and after.left == was.left
+    }
+}
+
 // Lets go of the segment, at the angle that it has now.
 pub fn Game.release(edit self) {
-  claim if old @phase is :swinging and Angle.of(old @crane.angle) is some(angle) {
-    if (old @bridge).next_bank() is :left {
-      @bridge.left.joints == (old @bridge).left.joints + [angle]
-        and @bridge.right == old @bridge.right
-    } else {
-      @bridge.right.joints == (old @bridge).right.joints + [angle]
-        and @bridge.left == old @bridge.left
-    }
-  } else {
-    @bridge.left == old @bridge.left and @bridge.right == old @bridge.right
-  }
+  claim is_press_outcome(old self, @bridge)
+
+  // A second press can't cost a second segment, and a press at the wrong time does nothing at all.
+  claim if old @phase is :swinging { @phase is :settling } else { identical(self, old self) }
 
   if @phase is not :swinging { return }
   bank = @bridge.next_bank()
@@ -97,9 +112,6 @@ pub fn Game.release(edit self) {
 }
 
 pub fn Game.tick(edit self) {
-  // Neither time, the wind nor the truck moves an arm.
-  claim @bridge == old @bridge
-
   @time += tick_time
   @phase_time += tick_time
   if @phase is not :over and @bridge.is_building() { @work_time += tick_time }
