@@ -1,7 +1,7 @@
 // One attempt at one site, from the first lift to the truck's report.
 import random
 import ./arm { Angle }
-import ./bridge { Bank, Bridge, builds_on, is_unstarted }
+import ./bridge { Bank, Bridge, builds_on, is_complete, is_unstarted }
 import ./crane { Crane }
 import ./site { Site, weather }
 import ./survey
@@ -36,13 +36,30 @@ pub type Game {
 }
   claim if @phase is :swinging { @bridge.is_building() }
   claim if @phase is :driving { @bridge.still_needed() == 0 }
+
+  // The storm stops unfinished work when its time is up, and never sooner. It spares a bridge
+  // that's finished.
+  claim @work_time >= 0s
+  claim (@work_time >= weather(@bridge.site).storm) == (@phase is :over and @bridge.is_building())
+
   claim every method { builds_on((old self).bridge, @bridge) }
 
   // Neither time, the wind nor the truck moves an arm or takes a segment.
   claim every method except [release] { @bridge == old @bridge }
 
+  // A verdict is final, and a finished bridge gets none until the truck has set out.
+  claim every method {
+    if old @phase is :over { @phase is :over }
+  }
+  claim every method {
+    if @phase is :over and is_complete(@bridge) { old @phase is :driving | :over }
+  }
+
+  // Only time brings the storm nearer.
+  claim every method except [tick] { @work_time == old @work_time }
+
 pub fn Game.new(site: Site, seed: u64) -> Game {
-  claim is_unstarted(result.bridge, site)
+  claim is_unstarted(result.bridge, site) and result.time_left() == weather(site).storm
 
   var rng = random.new(seed)
   Game { bridge: Bridge.new(site), crane: Crane.new(edit rng), rng }
@@ -56,6 +73,16 @@ pub fn Game.wind(self) -> F64 {
 }
 
 pub fn Game.ending(self) -> Ending? {
+  claim (result is none) == (@phase is not :over)
+  claim if result is some(ending) {
+    (ending is :closed) == (@bridge.status() is :closed)
+      and (ending is :missed) == (@bridge.status() is :missed)
+      and (ending is :short) == (@bridge.status() is :short)
+  }
+
+  // The storm is blamed exactly when its clock has run out.
+  claim (result is some(:storm)) == (@time_left() <= 0s)
+
   if @phase is not :over { return none }
   match @bridge.status() {
     :closed => :closed
@@ -112,9 +139,17 @@ pub fn Game.release(edit self) {
 }
 
 pub fn Game.tick(edit self) {
+  // The storm's clock runs for just as long as there's building to do.
+  spec is_working = old @phase is not :over and (old @bridge).is_building()
+  claim @time_left() == (old self).time_left() - if is_working { tick_time } else { 0s }
+
   @time += tick_time
   @phase_time += tick_time
-  if @phase is not :over and @bridge.is_building() { @work_time += tick_time }
+  if @phase is not :over and @bridge.is_building() {
+    @work_time += tick_time
+    if @work_time >= weather(@bridge.site).storm { (@phase, @phase_time) = (:over, 0s) }
+  }
+
   if @phase is :swinging { @crane.rock(tick_time, weather(@bridge.site), @wind()) }
 
   next = @next_phase()
@@ -122,7 +157,6 @@ pub fn Game.tick(edit self) {
 }
 
 fn Game.next_phase(self) -> Phase {
-  if @time_left() <= 0s { return :over }
   match @phase {
     :settling if @phase_time < settling_time => :settling
     :settling if @bridge.is_building() => :swinging
@@ -151,6 +185,10 @@ pub fn Game.truck_position(self) -> F64? {
 
 // How many joints the truck has reported on so far.
 pub fn Game.joints_crossed(self) -> Size {
+  // By the verdict it has reported on them all, whether the tips met or missed.
+  claim if @phase is :over and is_complete(@bridge) { result == @bridge.site.span + 1 }
+  claim if not is_complete(@bridge) { result == 0 }
+
   position = @truck_position() else return 0
   (position.floor() + 1.0).to_int_clamped(0, @bridge.site.span + 1)
 }
