@@ -1,6 +1,7 @@
 // What surrounds a game: choosing a site, pausing, and the best result at each site.
 import random
-import ./game { Game }
+import ./bridge { builds_on, is_unstarted }
+import ./game { Game, is_press_outcome }
 import ./site { Site }
 import ./truck { Stars }
 
@@ -16,6 +17,37 @@ pub type App {
   best: Map<Site, Stars> = Map(),
   seeds: random.Rng,
   last_tick: Tick? = none,  // It's forgotten once anything else changes the game.
+}
+  claim if @last_tick is some(tick) { tick.before.bridge == @game.bridge }
+
+  // An attempt lasts until `start` or `choose`. It keeps its joints, only a press changes its
+  // bridge, and nothing at all happens to it during a pause.
+  claim every method except [start, choose] { builds_on((old self).game.bridge, @game.bridge) }
+  claim every method except [start, choose, release, release_at] {
+    @game.bridge == old @game.bridge
+  }
+  claim every method except [start, choose] {
+    if old @mode is not :playing { identical(@game, old @game) }
+  }
+
+  claim every method except [release, release_at] { identical(@best, old @best) }
+
+// Whether a press left the best stars as they should be. Only the site that's being played can
+// gain any, and none are ever lost.
+spec fn keeps_best(before: App, after: App, earned: Int) -> Bool {
+  every site: Site {
+    after.best_stars(site)
+      == if before.mode is :playing and site == before.site() {
+        max(before.best_stars(site), earned)
+      } else {
+        before.best_stars(site)
+      }
+  }
+}
+
+// The game as it was drawn last, for a key that's delivered at `now`.
+spec fn game_on_screen(app: App, now: Duration) -> Game {
+  if app.last_tick is some(tick) and tick.time == now { tick.before } else { app.game }
 }
 
 pub fn App.new(seed: u64) -> App {
@@ -36,6 +68,8 @@ pub fn App.choose(edit self, offset: Int) {
 }
 
 pub fn App.start(edit self) {
+  claim is_unstarted(@game.bridge, (old self).site()) and @mode is :playing
+
   @game = Game.new(@site(), @seeds.next())
   @mode = :playing
   @last_tick = none
@@ -50,6 +84,9 @@ pub fn App.toggle_pause(edit self) {
 }
 
 pub fn App.release(edit self) {
+  claim if old @mode is :playing { is_press_outcome(old @game, @game.bridge) }
+  claim keeps_best(old self, self, truck.stars(@game.bridge))
+
   if @mode is not :playing { return }
   @game.release()
   @last_tick = none
@@ -62,6 +99,12 @@ pub fn App.release(edit self) {
 // A key that comes while the terminal is behind is delivered at the same instant as the overdue
 // tick, and after it. The player hasn't seen that tick, so the press is put before it.
 pub fn App.release_at(edit self, now: Duration) {
+  claim if old @mode is :playing {
+    is_press_outcome(game_on_screen(old self, now), @game.bridge)
+  }
+
+  claim keeps_best(old self, self, truck.stars(@game.bridge))
+
   if @mode is :playing and @last_tick is some(tick) and tick.time == now {
     @game = tick.before
     @release()
@@ -72,11 +115,14 @@ pub fn App.release_at(edit self, now: Duration) {
 }
 
 pub fn App.skip_drive(edit self) {
+  if @mode is not :playing { return }
   @game.skip_drive()
   @last_tick = none
 }
 
 pub fn App.tick_at(edit self, now: Duration) {
+  claim identical(game_on_screen(self, now), old @game)
+
   before = @game
   @tick()
   @last_tick = Tick { time: now, before }
