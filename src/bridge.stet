@@ -62,6 +62,8 @@ pub fn Bridge.arm(self, bank: Bank) -> read Arm {
 
 // How many segments this bank's arm has when it's finished. An odd one goes to the left.
 pub fn Bridge.full_size(self, bank: Bank) -> Size {
+  claim if is_complete(self) { result == @arm(bank).joints.size }
+
   match bank {
     :left => @site.span.ceil_div(2)
     :right => @site.span / 2

@@ -95,6 +95,14 @@ pub fn Game.ending(self) -> Ending? {
 // The finished bridge that the work is heading for. It's none while letting go would drop the
 // segment, or if too few segments are left.
 pub fn Game.outlook(self) -> Bridge? {
+  claim if @phase is :swinging {
+    if Angle.of(@crane.angle) is some(angle) {
+      result is some(finished) and survey.is_forecast(finished, @bridge, angle)
+    } else {
+      result is none
+    }
+  }
+
   if @phase is :swinging { return survey.forecast(@bridge, try Angle.of(@crane.angle)) }
   if @bridge.is_building() { return survey.forecast(@bridge, survey.drawn_angle(@bridge)) }
   if @bridge.still_needed() == 0 { @bridge } else { none }
@@ -115,6 +123,13 @@ pub spec fn is_press_outcome(before: Game, after: Bridge) -> Bool {
     } else {
       after.right.joints == was.right.joints + [angle] and after.left == was.left
     }
+}
+
+// For the last segment, the gauges show just what a press will give.
+pub proof fn last_outlook_is_exact(game: Game, shown: Bridge, after: Bridge) {
+  require game.phase is :swinging, is_press_outcome(game, after), is_complete(after)
+  require after.site == game.bridge.site, game.outlook() == shown
+  claim shown == after
 }
 
 // Lets go of the segment, at the angle that it has now.

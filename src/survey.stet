@@ -1,5 +1,5 @@
 // The surveyor's help: where the arms will end up, and which angle to aim for.
-import ./arm { Angle, max_angle, segment_meters }
+import ./arm { Angle, Arm, max_angle, segment_meters }
 import ./bridge { Bank, Bridge, Mismatch, builds_on, is_complete }
 import ./site { tolerance }
 
@@ -17,13 +17,38 @@ pub fn drawn_angle(bridge: Bridge) -> Angle {
 // The finished bridge, if the next segment is fixed at `angle` and the rest follow the drawings.
 pub fn forecast(bridge: Bridge, angle: Angle) -> Bridge {
   require bridge.is_building()
-  claim is_complete(result) and builds_on(bridge, result)
+  claim is_forecast(result, bridge, angle)
 
   var planned = bridge
   planned.fix(angle)
   while planned.is_building() { planned.fix(drawn_angle(planned)) }
 
   planned
+}
+
+// Whether `finished` is `bridge` with `angle` at its next joint, and no bend at any later one once
+// the arms bear their whole weight.
+pub spec fn is_forecast(finished: Bridge, bridge: Bridge, angle: Angle) -> Bool {
+  (on_left, on_right) = (bridge.left.joints.size, bridge.right.joints.size)
+  is_complete(finished)
+    and builds_on(bridge, finished)
+    and finished.lost == bridge.lost
+    and if on_left == on_right {
+      finished.left.joints.get(on_left) == angle
+        and is_straight_from(finished.left, on_left + 1)
+        and is_straight_from(finished.right, on_right)
+    } else {
+      finished.right.joints.get(on_right) == angle
+        and is_straight_from(finished.right, on_right + 1)
+        and is_straight_from(finished.left, on_left)
+    }
+}
+
+spec fn is_straight_from(arm: Arm, first: Int) -> Bool {
+  every joint in first..arm.joints.size {
+    carried = arm.joints.size - joint
+    arm.joints[joint] == arm.flex * carried * carried
+  }
 }
 
 // The angle for the next segment that leaves the gentlest way to close the bridge. It's the one in

@@ -72,6 +72,10 @@ table severity_of(shake: Int) -> Severity {
 // one.
 pub fn coffee_left(felt: [Bump], joint_count: Size) -> Int {
   require joint_count > 0
+  claim 0 <= result <= 100
+
+  // No bump is too small to spill some.
+  claim (result == 100) == every bump in felt { bump.kink == 0 and bump.step == 0 }
 
   max(100 - (5 * felt.sum(bump => bump.shake())).ceil_div(joint_count), 0)
 }
@@ -81,6 +85,12 @@ pub const coffee_for_three_stars = 80
 
 pub fn stars(bridge: Bridge) -> Stars {
   claim (result > 0) == (bridge.status() is :closed)
+
+  // The figures are README.md's, and are written out so that a slip in a constant shows.
+  claim if bridge.status() is :closed {
+    left = coffee_left(readings(bridge), bridge.site.span + 1)
+    (result >= 2) == (left >= 60) and (result == 3) == (left >= 80)
+  }
 
   if bridge.status() is not :closed { return 0 }
   bumps = readings(bridge)
