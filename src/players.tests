@@ -1,5 +1,6 @@
 // Simulated players, for the tests of several modules.
 import random
+import ./arm { Angle }
 import ./game { Game, tick_time }
 import ./site { Site }
 import ./survey
@@ -36,6 +37,35 @@ pub fn place_straight(edit current: Game, count: Int) {
     wait_for_swing(edit current)
     current.release()
   }
+}
+
+// Waits for an angle that's near this one, and that the bolts can reach.
+pub fn wait_until_near(edit current: Game, angle: Angle) {
+  wait_for_angle(edit current, angle.clamp(-62, 62), margin: 3)
+}
+
+// Places a segment near each of these angles, unless the storm comes first.
+pub fn place_near(edit current: Game, angles: [Angle]) {
+  for angle in angles {
+    wait_until_near(edit current, angle)
+    current.release()
+  }
+}
+
+// A game at Miller's Creek whose joints have exactly these angles. The crane skips some angles on
+// each pass, so this looks for a seed that offers them all before the storm.
+pub fn creek_game(angles: [Angle]) -> Game {
+  for seed in 0..100 {
+    var current = Game.new(:creek, u64(seed))
+    for angle in angles {
+      wait_for_angle(edit current, angle, margin: 0)
+      current.release()
+    }
+
+    if current.phase is not :over { return current }
+  }
+
+  panic("no seed offers those angles")
 }
 
 pub fn drop_segments(edit current: Game, count: Int) {

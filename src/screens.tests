@@ -1,0 +1,21 @@
+// Reads a frame as a player would, for the tests of the modules that draw.
+import extra/tui { Frame, Style }
+import ./color { Rgb }
+
+pub data Cell { glyph: Char, style: Style }
+
+pub fn Cell.has_ink(self, ink: Rgb) -> Bool { @style.color == ink.for_terminal() }
+
+// The cells of each row, without the blank ones at its end.
+pub fn cells_of(frame: Frame) -> List<List<Cell>> {
+  frame.runs().map(runs => runs.flat_map(run => {
+    run.text.char_list().map(glyph => Cell { glyph, style: run.style })
+  }))
+}
+
+// The number that comes right after `title`, apart from any spaces.
+pub fn number_after(text: Str, title: Str) -> Int? {
+  rest = (try text.cut_text(title).1).trim_start()
+  size = rest.bytes.find_where(byte => byte is not '0'..='9' | '+' | '-') else rest.size
+  rest[..size].to_int()
+}
