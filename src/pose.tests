@@ -21,3 +21,9 @@ test "the arms stay in the picture, however far they rise or droop" {
     expect (pose.left + pose.right).all(height => 2.0 <= pose.row_of(height) <= 15.01)
   }
 }
+
+test "the road is at height zero, and what's higher is nearer the top" {
+  pose = pose_of(Game.new(each(Site.all), 1))
+  expect pose.row_of(500.0) < pose.row_of(0.0) < pose.row_of(-500.0)
+  expect pose.row_of(0.0) == F64(pose.stage.road_row)
+}
