@@ -16,7 +16,9 @@ pub fn built(site: Site, angles: [Angle]) -> Bridge {
   made
 }
 
-// Miller's Creek, with each angle off by the error in the same position.
-pub fn creek_with(errors: [Int; 8]) -> Bridge {
-  built(:creek, List.filled_by(8, i => Angle(level_creek[i] + errors[i])))
+// The angles for Miller's Creek, each off by the error in the same position.
+pub fn creek_angles(errors: [Int; 8]) -> List<Angle> {
+  List.filled_by(8, i => Angle(level_creek[i] + errors[i]))
 }
+
+pub fn creek_with(errors: [Int; 8]) -> Bridge { built(:creek, creek_angles(errors)) }

@@ -29,6 +29,17 @@ test "a bridge that closes earns fewer stars as it gets rougher" {
   expect stars(creek_with([20, 20, -40, -40, 20, 20, 0, 0])) == 1
 }
 
+test "exactly 60% of the coffee earns two stars, and exactly 80% earns three" {
+  (bridge, coffee, earned) = each(
+    (creek_with([4, 4, -8, -8, 4, 4, 1, 0]), 80, 3),
+    (creek_with([4, 4, -8, -8, 4, 4, 2, 0]), 79, 2),
+    (creek_with([8, 8, -16, -16, 8, 8, 3, 0]), 60, 2),
+    (creek_with([8, 8, -16, -16, 8, 8, 3, 1]), 59, 1),
+  )
+
+  expect coffee_left(readings(bridge), 9) == coffee and stars(bridge) == earned
+}
+
 test "a bridge that misses or is unfinished earns none, however smooth it is" {
   expect stars(creek_with([8, 0, 0, 0, 0, 0, 0, 0])) == 0
   expect stars(built(:creek, level_creek[..7])) == 0
@@ -38,4 +49,15 @@ test "a step counts toward how bad a bump is" {
   expect Bump { kink: -2, step: 0 }.severity() is :smooth
   expect Bump { kink: -2, step: 1 }.severity() is :ripple
   expect Bump { kink: 0, step: -400 }.severity() is :slam
+}
+
+test severity_of {
+  2  => :smooth
+  3  => :ripple
+  7  => :ripple
+  8  => :bump
+  15 => :bump
+  16 => :jolt
+  30 => :jolt
+  31 => :slam
 }
