@@ -2,8 +2,10 @@
 import ./site { Site }
 import ./survey
 import ./arm
+import ./bridge { Bridge }
 import ./truck
 
+const left = "\x1b[D"
 const right = "\x1b[C"
 const escape = "\x1b"
 
@@ -317,4 +319,57 @@ test "the stars are kept, however soon after the last segment the player leaves"
 
   player.press(each(escape, "r"))
   expect player.app.best_stars(:creek) == 3
+}
+
+test "Left goes to the previous site" {
+  var player = Player.new()
+  player.press(left)
+  expect player.screen().contains("5. Thunder Gorge")
+}
+
+test "a window that's too small takes no presses, and the game goes on when it grows" {
+  var player = Player.new()
+  player.press(" ")
+  player.skip_until(now => now.phase is :swinging)
+  before = copy player.app.game
+  player.session.resize(each((min_columns - 1, min_rows), (min_columns, min_rows - 1)))
+  _ = player.screen()
+  player.press(" ")
+  player.wait(100ms)
+  player.session.resize((min_columns, min_rows))
+  _ = player.screen()
+  player.wait(100ms)
+  expect player.app.game.bridge == before.bridge and player.app.game.time == before.time + 100ms
+}
+
+// The claims on App cover an attempt until `start` or `choose` ends it. This checks which keys may
+// call those, and that no key but Space lets a segment go.
+test "only the keys that say so end an attempt or change its bridge" {
+  var player = Player.new()
+  player.press(" ")
+  player.place_at(32)
+  moment = each("settling", "swinging", "driving", "over")
+  if moment == "swinging" { player.skip_until(now => now.phase is :swinging) }
+  if moment == "driving" or moment == "over" { player.finish_arms(aims: false) }
+  if moment == "over" { player.skip_until(now => now.phase is :over) }
+  if each(false, true) { player.press("p") }
+
+  (before, was_paused) = (copy player.app.game, player.app.mode is :paused)
+  key = each(" ", "\r", "p", "r", escape, left, right, "x")
+  player.press(key)
+  after = player.app.game.bridge
+  if key == "r" or key == escape or (key == "\r" and moment == "over") {
+    expect after == Bridge.new(:creek)
+  } else if key == " " and moment == "swinging" and not was_paused {
+    expect after.left == before.bridge.left
+      and after.right.joints == [arm.Angle(before.crane.angle)]
+  } else {
+    expect after == before.bridge
+  }
+}
+
+test "the whole screen shows the tolerances of the site that was chosen" {
+  var player = Player.new((min_columns, min_rows))
+  player.press(left + " ")
+  expect player.screen().contains("tolerance ±60") and player.screen().contains("tolerance ±10")
 }
