@@ -3,6 +3,7 @@ import sockets { FakeSignals }
 import system { FakeEnv, FakeLog, FakeStdin, FakeStdout }
 import unix { FakeTerminal }
 import extra/tui
+import ./screens { number_after }
 
 with Env = FakeEnv.new(),
   Log = FakeLog.new(),
@@ -43,4 +44,19 @@ test "the terminal is put back after SIGTERM" {
 test "it says so if there's no terminal" {
   Terminal.attached = false
   expect main() == 1 and Log.lines.any(line => line.contains("can't use the terminal"))
+}
+
+// This checks that the real event loop gives such a key and its tick the same time, which
+// `App.release_at` relies on.
+test "a press that comes together with a tick fixes the angle that was drawn last" {
+  run_as_written()
+  Stdin.after(1s, " ")
+  Stdin.after(1s + each(1300ms, 1310ms), " ")
+  Stdin.after(3s, "q")
+  expect main() == 0 and last_screen().contains("Fixed.")
+
+  var pane = tui.Pane.new(80, 24, 0)
+  _ = pane.push(Stdout.out.cut_bytes("Fixed.").0)
+  seen = number_after(pane.frame(0).text(), "Angle") else panic("no angle was drawn")
+  expect number_after(last_screen(), "Angle") == seen
 }
