@@ -33,6 +33,7 @@
 - The game waits while it's paused or suspended, or the window is too small. On a terminal that
   can't keep up it slows down, and skips nothing. A press that comes while a frame is overdue
   applies to the last frame that was drawn, unless the overdue one brings the storm.
-- Every site is open from the start. The best stars last until the program ends, and aren't saved.
+- Every site is open from the start. Stars count from the press that closes the bridge. The best
+  ones last until the program ends, and aren't saved.
 - Heights are exaggerated in the picture, which zooms out to keep a stray arm in sight.
 - Lightning is a thin bolt, and the screen never flashes.

@@ -28,25 +28,49 @@ It needs a UTF-8 terminal of at least 76 by 22, and looks best in 24-bit color.
   and three for 80%.
 
 ## What's proved
-These hold for every call that returns.
+These hold for every call that returns. An attempt lasts until you restart or leave the site.
 
-- During an attempt, a fixed joint never changes, and time, wind and the truck never move an arm.
-- Letting go of a swinging segment fixes it at the crane's current angle, if the bolts reach that
-  far, on the arm whose turn it is. The other arm is left alone.
+- During an attempt, a fixed joint never changes, and only a press changes the bridge. Time, wind,
+  the truck and a pause never move an arm or take a segment, and a paused game stands still.
+- Letting go of a swinging segment takes exactly one from the supply. If the bolts reach that far,
+  it's fixed at the crane's angle, on the arm whose turn it is, and the other arm is left alone.
+  Otherwise it falls, and neither arm changes. A press at any other time leaves the bridge and the
+  supply as they were.
+- A press that's delivered at the same instant as a tick gets the angle from before that tick.
 - A new piece lowers and tilts down every earlier piece of its arm.
 - An error at one joint changes nothing before it, and grows steadily with the distance beyond it.
 - The banks take turns. Every segment is in the supply, in an arm or in the river. The work is called
   off for lack of segments exactly when more were lost than there were spares.
 - The bridge closes exactly when it's complete and its tips agree in height and slope within the
-  site's tolerance. It earns stars exactly when it closes.
+  site's tolerance.
+- The verdict that's chosen says closed, missed or too few segments exactly when that's so. It
+  blames the storm exactly when the storm's clock has run out, which can't happen to a finished
+  bridge.
+- While a segment swings within the bolts' reach, the forecast is the finished bridge with that
+  angle next, and each later joint aimed as high as it will sag. For the last segment it's exactly
+  the bridge that a press gives.
 - The truck has a reading for every joint, which equals the change in the road's slope and height
-  there.
+  there. A finished bridge gets its verdict only after the truck has set out, and by then every
+  joint counts as crossed, even if the drive was skipped.
+- A bridge earns stars exactly when it closes: two from 60% of the coffee, and three from 80%. A
+  site's best stars are raised by the press that earns them, and are never lost.
+
+## Where the proofs stop
+- **At the screen.** No claim covers drawing. Tests read back the angle, the gaps, the tolerances,
+  the needles, the ▼, the arms, the dots, the truck's log and the verdict, at every site.
+- **At the keys and the timer.** Which key restarts, leaves or lets go is only tested. So is that
+  ticks arrive, and that a press which comes with an overdue tick is delivered at the same instant.
+- **At the figures.** The claims take each site's tolerance, supply and storm time from
+  src/site.stet, and tests check those. How much coffee a bump spills is only tested, though it's
+  proved that the cup stays full only on a ride with no bumps.
 
 ## What's only tested
-Everything on the screen, including that the angle, the gaps, the tolerance and the readings that
-you see are the ones above. So are the keys, the storm's clock, the crane's swing, the forecast's
-figures, the ▼, the number of stars, and that simulated players can close every site. That nothing
-panics isn't proved: indexes and arithmetic are checked at run time.
+The crane's swing, the angle that the ▼ marks, the forecast while an arm settles, the pace of the
+drive, that the screen never flashes, that every game ends, and that simulated players can close
+every site.
+
+That nothing panics isn't proved. Indexes, arithmetic, the range of the crane's swing and each
+plain `require` are checked at run time.
 
 ## The code
 The rules are in src/: `arm`, `bridge`, `site`, `survey`, `truck`, `crane`, `game` and `app`, none of
