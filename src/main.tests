@@ -1,6 +1,7 @@
 // These tests run the real main on a fake terminal. Time is simulated, so waiting takes no time.
 import sockets { FakeSignals }
 import system { FakeEnv, FakeLog, FakeStdin, FakeStdout }
+import tasks
 import unix { FakeTerminal }
 import extra/tui
 import ./screens { number_after }
@@ -59,4 +60,35 @@ test "a press that comes together with a tick fixes the angle that was drawn las
   _ = pane.push(Stdout.out.cut_bytes("Fixed.").0)
   seen = number_after(pane.frame(0).text(), "Angle") else panic("no angle was drawn")
   expect number_after(last_screen(), "Angle") == seen
+}
+
+// A terminal that shows the first frame that's sent after `from`, and then takes nothing more
+// before `until`, as over a connection that has stalled.
+type Stall { from: MonotonicTime, until: MonotonicTime }
+
+fn Stall.new(after: Duration, length: Duration) -> Stall {
+  from = Clock.monotonic() + after
+  Stall { from, until: from + length }
+}
+
+Stall is Stdout {
+  forward write, flush
+
+  fn write_unbuffered(self, data: [u8], more_ms: Int) -> Stdout.write_unbuffered {
+    written = Stdout.write_unbuffered(data, more_ms)
+    now = Clock.monotonic()
+    if @from <= now < @until { _ = tasks.sleep(@until - now) }
+    written
+  }
+}
+
+// The screen freezes when the first segment has swung 11 mm/m up or down.
+test "a press during a stall fixes the angle at which the screen froze" {
+  run_as_written()
+  Stdin.after(1s, " ")
+  Stdin.after(3s, " p")
+  Stdin.after(5s, "q")
+  with Stdout = Stall.new(2210ms, 2s) { expect main() == 0 }
+  expect last_screen().contains("Fixed.")
+  expect number_after(last_screen(), "Angle") is some(angle) and angle.abs() == 11
 }
