@@ -92,3 +92,43 @@ test "a press during a stall fixes the angle at which the screen froze" {
   expect last_screen().contains("Fixed.")
   expect number_after(last_screen(), "Angle") is some(angle) and angle.abs() == 11
 }
+
+// The first segment starts to swing at 2.1 s. The pause keeps the result on the screen.
+test "whenever the terminal stalls, and whenever Space comes, it does what the screen showed" {
+  run_as_written()
+  stalls_at = each(1900ms, 2090ms, 2110ms, 2500ms)
+  pressed_at = stalls_at + each(0ms, 40ms, 300ms, 700ms, 1520ms)
+  Stdin.after(1s, " ")
+  Stdin.after(pressed_at, " p")
+  Stdin.after(5s, "q")
+  stall = Stall.new(stalls_at, each(30ms, 600ms, 1500ms))
+  (exit_code, seen) =
+    tasks.all(() => with Stdout = stall { main() }, () => screen_after(pressed_at))
+
+  was_swinging = seen.contains("Segment 1 of 4")
+  expect exit_code == 0 and last_screen().contains("Paused")
+  expect number_after(last_screen(), "Supply") == if was_swinging { 11 } else { 12 }
+  expect number_after(last_screen(), "Angle") == number_after(seen, "Angle")
+}
+
+fn screen_after(time: Duration) -> Text {
+  _ = tasks.sleep(time)
+  last_screen()
+}
+
+// So early at the first site, the crane moves by at most 3 mm/m in a tick.
+test "however long the terminal stalls, the swing goes on from where it stopped" {
+  run_as_written()
+  Stdin.after(1s, " ")
+  Stdin.after(5s, "q")
+  with Stdout = Stall.new(2210ms, each(30ms, 400ms, 600ms, 1500ms)) { expect main() == 0 }
+
+  var pane = tui.Pane.new(80, 24, 0), angles = List<Int>()
+  for call in Stdout.write_unbuffered.calls {
+    _ = pane.push(call.args.data)
+    if number_after(pane.frame(0).text(), "Angle") is some(angle) { angles.push(angle) }
+  }
+
+  expect angles.size > 30
+  for i in 1..angles.size { expect (angles[i] - angles[i - 1]).abs() <= 3 }
+}
