@@ -7,6 +7,7 @@ import screen_io { ScreenIo }
 import terminal
 import extra/term_ui as ui
 import ./app { App }
+import ./output { Output, Progress, WatchedScreen }
 import ./view
 
 // Build a bridge from both banks of a gorge, and make its halves meet before the storm.
@@ -20,9 +21,11 @@ fn run_on_screen(edit app: App) -> ui.Ending {
   support = terminal.palette(:output)
   (ending, received) = terminal.full_screen(time_to_stop, screen => with ScreenIo = screen.io() {
     options = ui.Options { uses_mouse: false, palette: support }
-    ui.run(edit app, options, (edit draft, edit provider) => with ui.View = edit provider {
-      view.show(edit draft, support)
-    })
+    with Output = Progress {}, ScreenIo = WatchedScreen {} {
+      ui.run(edit app, options, (edit draft, edit provider) => with ui.View = edit provider {
+        view.show(edit draft, support, is_behind: Output.is_behind(Clock.monotonic()))
+      })
+    }
   })
 
   // If a signal stopped the program, it exits by that signal once main has returned.

@@ -14,7 +14,8 @@ const min_columns = 76
 const min_rows = 22
 
 // This runs again after every key or timer, so the state changes only inside handlers.
-pub fn show(edit app: App, support: ColorSupport) {
+// `is_behind` says that the terminal hasn't taken the last frame yet, and the game waits for it.
+pub fn show(edit app: App, support: ColorSupport, is_behind: Bool) {
   ui.with_size((columns, rows) => {
     if columns < min_columns or rows < min_rows {
       // The game waits, since its timer isn't running.
@@ -22,7 +23,9 @@ pub fn show(edit app: App, support: ColorSupport) {
     } else {
       show_game(app, support)
       handle_keys(edit app)
-      if app.mode is :playing and ui.every("tick", tick_time) { app.tick_at(ui.elapsed()) }
+      if app.mode is :playing and ui.every("tick", tick_time) and not is_behind {
+        app.tick_at(ui.elapsed())
+      }
     }
   })
 

@@ -20,8 +20,9 @@ fn Player.new(size: (Int, Int) = (80, 24)) -> Player {
 fn Player.screen(edit self) -> Text {
   support = @support
   edit app = @app
-  frame =
-    @session.render((edit provider) => with ui.View = edit provider { show(edit app, support) })
+  frame = @session.render((edit provider) => with ui.View = edit provider {
+    show(edit app, support, is_behind: false)
+  })
 
   @session.advance(1us)  // As on a real terminal, no two frames are drawn at the same instant.
   frame.text()
