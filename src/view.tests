@@ -374,3 +374,32 @@ test "the whole screen shows the tolerances of the site that was chosen" {
   player.press(left + " ")
   expect player.screen().contains("tolerance ±60") and player.screen().contains("tolerance ±10")
 }
+
+test "Space fixes the last segment, even if the overdue tick would bring the storm" {
+  var player = Player.new()
+  player.press(" ")
+  for _ in 0..7 { player.place_at(survey.best_angle(player.app.game.bridge)) }
+  player.skip_until(now => now.time_left() == tick_time)
+  seen = player.reading("Angle") else panic("no angle is shown")
+  expect seen.abs() <= 65 and player.screen().contains("Last segment!")
+  player.session.advance(tick_time)
+  player.press(" ")
+  expect player.app.game.bridge.right.joints.get(3) == arm.Angle(seen)
+  expect player.app.game.ending() is none
+}
+
+test "Enter can't dismiss a verdict that was never drawn" {
+  var player = Player.new()
+  player.press(" ")
+  player.finish_arms(aims: true)
+  player.skip_until(now => after_tick(now).phase is :over)
+  expect player.screen().contains("skip the drive")
+  player.session.advance(tick_time)
+  player.press("\r")
+  expect player.screen().contains("THE TIPS MEET!")
+}
+
+fn after_tick(take current: game.Game) -> game.Game {
+  current.tick()
+  current
+}
