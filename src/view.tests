@@ -403,3 +403,30 @@ fn after_tick(take current: game.Game) -> game.Game {
   current.tick()
   current
 }
+
+// What a tick can bring.
+type Turn = swing | storm | shortage | drive | verdict
+
+test "a key that comes with an overdue tick does what it did just before, whatever the tick brings" {
+  var early = Player.new()
+  early.press(" ")
+  match each(Turn.all) {
+    :swing => {}
+    :storm => early.skip_until(now => now.phase is :swinging)
+    :shortage => for _ in 0..5 { early.place_at(70) }
+    :drive => for _ in 0..8 { early.place_at(0) }
+    :verdict => early.finish_arms(aims: each(true, false))
+  }
+
+  early.skip_until(now => after_tick(now).phase != now.phase)
+  var late = Player { app: early.app, session: ui.Session.new((80, 24)) }
+  _ = late.screen()
+
+  key = each(" ", "\r", "p", "r", escape)
+  early.press(key)
+  early.wait(tick_time)
+  late.session.advance(tick_time)
+  late.press(key)
+  expect late.app.mode == early.app.mode and late.app.game.bridge == early.app.game.bridge
+  if early.app.mode is :playing { expect late.app.game.phase == early.app.game.phase }
+}
