@@ -31,8 +31,8 @@
 - Space does nothing while an arm settles, during the drive, or on the verdict.
 - The storm's clock runs while an arm settles, and stops once the last segment is fixed.
 - The game waits while it's paused or suspended, or the window is too small. On a terminal that
-  can't keep up it slows down, and skips nothing. A press that comes while a frame is overdue
-  applies to the last frame that was drawn, unless the overdue one brings the storm.
+  can't keep up it slows down, and skips nothing. A key that comes while a frame is overdue applies
+  to the last frame that was drawn, even if the overdue one would bring the storm.
 - Every site is open from the start. Stars count from the press that closes the bridge. The best
   ones last until the program ends, and aren't saved.
 - Heights are exaggerated in the picture, which zooms out to keep a stray arm in sight.

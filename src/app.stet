@@ -45,11 +45,6 @@ spec fn keeps_best(before: App, after: App, earned: Int) -> Bool {
   }
 }
 
-// The game as it was drawn last, for a key that's delivered at `now`.
-spec fn game_on_screen(app: App, now: Duration) -> Game {
-  if app.last_tick is some(tick) and tick.time == now { tick.before } else { app.game }
-}
-
 pub fn App.new(seed: u64) -> App {
   var seeds = random.new(seed)
   App { game: Game.new(:creek, seeds.next()), seeds }
@@ -58,6 +53,11 @@ pub fn App.new(seed: u64) -> App {
 pub fn App.site(self) -> Site { @game.bridge.site }
 
 pub fn App.best_stars(self, site: Site) -> Stars { @best.get(site) else 0 }
+
+// The game as it was drawn last, for a key that's delivered at `now`.
+pub fn App.game_on_screen(self, now: Duration) -> read Game {
+  if @last_tick is some(tick) and tick.time == now { tick.before } else { @game }
+}
 
 // Leaves the game, and shows the site that's `offset` places on. The list wraps around.
 pub fn App.choose(edit self, offset: Int) {
@@ -100,7 +100,7 @@ pub fn App.release(edit self) {
 // tick, and after it. The player hasn't seen that tick, so the press is put before it.
 pub fn App.release_at(edit self, now: Duration) {
   claim if old @mode is :playing {
-    is_press_outcome(game_on_screen(old self, now), @game.bridge)
+    is_press_outcome((old self).game_on_screen(now), @game.bridge)
   }
 
   claim keeps_best(old self, self, truck.stars(@game.bridge))
@@ -121,7 +121,7 @@ pub fn App.skip_drive(edit self) {
 }
 
 pub fn App.tick_at(edit self, now: Duration) {
-  claim identical(game_on_screen(self, now), old @game)
+  claim identical(@game_on_screen(now), old @game)
 
   before = @game
   @tick()

@@ -5,7 +5,7 @@ import extra/tui
 import ./app { App }
 import ./cards
 import ./color
-import ./game { tick_time }
+import ./game { Game, tick_time }
 import ./instruments
 import ./report
 import ./scene
@@ -78,17 +78,32 @@ fn handle_menu_keys(edit app: App) {
   if ui.is_pressed(:right, help: "next site") { app.choose(1) }
 }
 
-// Space does nothing once the building stops, so that a late press can't skip the report.
+// A key can come together with a tick that hasn't been drawn yet. So each one is listened for in
+// every phase, and does what it would have done on the last frame.
 fn handle_game_keys(edit app: App) {
-  match app.game.phase {
-    :settling | :swinging => {
-      if ui.is_pressed(:char(' '), help: "fix the segment") { app.release_at(ui.elapsed()) }
-      if ui.is_pressed(:char('p'), help: "pause") { app.toggle_pause() }
+  now = ui.elapsed()
+  (space_help, p_help, enter_help) = key_help(app.game)
+  seen = app.game_on_screen(now).phase
+  if ui.is_pressed(:char(' '), help: space_help) { app.release_at(now) }
+  if ui.is_pressed(:char('p'), help: p_help) and seen is :settling | :swinging {
+    app.toggle_pause()
+  }
+
+  if ui.is_pressed(:enter, help: enter_help) {
+    match seen {
+      :settling | :swinging => {}
+      :driving => app.skip_drive()
+      :over => if app.game.ending() == :closed { app.choose(1) } else { app.start() }
     }
-    :driving => if ui.is_pressed(:enter, help: "skip the drive") { app.skip_drive() }
-    :over if app.game.ending() == :closed => {
-      if ui.is_pressed(:enter, help: "next site") { app.choose(1) }
-    }
-    :over => if ui.is_pressed(:enter, help: "try again") { app.start() }
+  }
+}
+
+// For Space, p and Enter. Space does nothing once the building stops, so that a late press can't
+// skip the report.
+fn key_help(game: Game) -> (Text, Text, Text) {
+  match game.phase {
+    :settling | :swinging => ("fix the segment", "pause", "")
+    :driving => ("", "", "skip the drive")
+    :over => ("", "", if game.ending() == :closed { "next site" } else { "try again" })
   }
 }

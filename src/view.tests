@@ -41,7 +41,7 @@ fn Player.wait(edit self, time: Duration) {
 }
 
 // Ticks without drawing, which is much quicker.
-fn Player.skip_until(edit self, is_done: fn(game.Game) -> Bool) {
+fn Player.skip_until(edit self, is_done: fn(Game) -> Bool) {
   while not is_done(@app.game) { @app.tick() }
   _ = @screen()
 }
@@ -399,7 +399,7 @@ test "Enter can't dismiss a verdict that was never drawn" {
   expect player.screen().contains("THE TIPS MEET!")
 }
 
-fn after_tick(take current: game.Game) -> game.Game {
+fn after_tick(take current: Game) -> Game {
   current.tick()
   current
 }
@@ -429,4 +429,17 @@ test "a key that comes with an overdue tick does what it did just before, whatev
   late.press(key)
   expect late.app.mode == early.app.mode and late.app.game.bridge == early.app.game.bridge
   if early.app.mode is :playing { expect late.app.game.phase == early.app.game.phase }
+}
+
+test "the last row lists just the keys that do something" {
+  var player = Player.new()
+  player.press(" ")
+  others = "r restart  escape sites  q quit"
+  expect player.screen().lines().last() == " space fix the segment  p pause  {others}"
+  aims = each(true, false)
+  player.finish_arms(aims)
+  expect player.screen().lines().last() == " enter skip the drive  {others}"
+  player.press("p\r")
+  expect player.screen().lines().last()
+    == " enter {if aims { "next site" } else { "try again" }}  {others}"
 }
