@@ -37,3 +37,11 @@ test "aiming for the best angle closes every site, despite small slips" (
   for slip in slips[..site.span] { bridge.fix(Angle(best_angle(bridge) + slip)) }
   expect bridge.status() is :closed
 }
+
+test "the best angle for the last segment closes the bridge, when only a few angles would" {
+  bridge = built(:creek, [29, 14, 12, 36, 18, 10, 22])
+  expect List
+    .filled_by(131, i => i - 65)
+    .any(angle => forecast(bridge, Angle(angle)).status() is :closed)
+  expect forecast(bridge, best_angle(bridge)).status() is :closed
+}
