@@ -1,3 +1,4 @@
+import random
 import ./samples { built, level_creek }
 import ./site { Site }
 
@@ -44,4 +45,36 @@ test "the best angle for the last segment closes the bridge, when only a few ang
     .filled_by(131, i => i - 65)
     .any(angle => forecast(bridge, Angle(angle)).status() is :closed)
   expect forecast(bridge, best_angle(bridge)).status() is :closed
+}
+
+fn with_joint(take bridge: Bridge, angle: Angle) -> Bridge {
+  if bridge.is_building() { bridge.fix(angle) }
+  bridge
+}
+
+fn closes_by_the_marks(take bridge: Bridge) -> Bool {
+  while bridge.is_building() { bridge.fix(best_angle(bridge)) }
+  bridge.status() is :closed
+}
+
+// Each player slips until the marks can't save the bridge. No other angle may save it then.
+test "the mark never loses a bridge that another angle would save" {
+  set_time_limit(120s)
+  (site, most_slip) = (each(Site.creek, Site.falls), each(25, 50, 100))
+  var rng = random.new(1), hopeless = 0
+  for _ in 0..60 {
+    var bridge = Bridge.new(site)
+    while bridge.is_building() and closes_by_the_marks(bridge) {
+      slip = rng.below(2 * most_slip + 1) - most_slip
+      bridge.fix(Angle((best_angle(bridge) + slip).clamp(-65, 65)))
+    }
+
+    if not bridge.is_building() { continue }
+    hopeless += 1
+    for angle in -65..=65 {
+      expect not closes_by_the_marks(with_joint(bridge, Angle(angle)))
+    }
+  }
+
+  expect hopeless > 0
 }
