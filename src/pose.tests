@@ -27,3 +27,17 @@ test "the road is at height zero, and what's higher is nearer the top" {
   expect pose.row_of(500.0) < pose.row_of(0.0) < pose.row_of(-500.0)
   expect pose.row_of(0.0) == F64(pose.stage.road_row)
 }
+
+fn rows_of(game: Game, bank: Bank) -> List<F64> {
+  pose = pose_of(game)
+  pose.heights(bank).map(height => pose.row_of(height))
+}
+
+test "on a well-aimed bridge, a piece on the left doesn't move the right arm in the picture" {
+  var game = Game.new(:gorge, 1)
+  place_well(edit game, 8)
+  wait_for_swing(edit game)
+  before = rows_of(game, :right)
+  place_well(edit game, 1)
+  expect rows_of(game, :right) == before
+}
