@@ -1,4 +1,6 @@
-import ./players { place_straight, place_well, wait_for_swing }
+import ./arm { Angle }
+import ./players { place_straight, place_well, wait_for_swing, wait_until_near }
+import ./survey
 
 fn pose_of(game: Game) -> Pose { Pose.new(game, Stage.new(80, 18, game.bridge.site)) }
 
@@ -40,4 +42,34 @@ test "on a well-aimed bridge, a piece on the left doesn't move the right arm in 
   before = rows_of(game, :right)
   place_well(edit game, 1)
   expect rows_of(game, :right) == before
+}
+
+type Slip = Int where -3 <= it <= 3
+
+// The player's timing adds up to 3 mm/m to each slip.
+test "unless an arm strays, it moves in the picture only as it takes a piece" (
+  site: Site,
+  seed: u64,
+  slips: [Slip; 14],
+) {
+  var game = Game.new(site, seed)
+  wait_for_swing(edit game)
+  for slip in slips[..site.span] {
+    (bank, other) = if game.bridge.next_bank() is :left {
+      (Bank.left, Bank.right)
+    } else {
+      (Bank.right, Bank.left)
+    }
+
+    (loaded, still) = (rows_of(game, bank), rows_of(game, other))
+    wait_until_near(edit game, Angle(survey.best_angle(game.bridge) + slip))
+    expect rows_of(game, bank) == loaded and rows_of(game, other) == still
+    game.release()
+    while game.phase is :settling {
+      expect rows_of(game, other) == still
+      game.tick()
+    }
+
+    expect rows_of(game, other) == still
+  }
 }
