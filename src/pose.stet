@@ -11,22 +11,28 @@ const swing_room = 700.0
 // `left` and `right` have the height of each joint from the bank, and then of the tip.
 pub type Pose { pub readonly stage: Stage, left: List<F64>, right: List<F64>, mm_per_row: F64 }
 
-// The view zooms out if an arm strays too far to fit.
+// The view zooms out only if an arm strays too far to fit, since that makes both arms seem to move.
+// An arm that's still sinking has no segment swinging from it, and needs no room for one.
 pub fn Pose.new(game: Game, stage: Stage) -> Pose {
   (left, right) = (moving_heights(game, :left), moving_heights(game, :right))
-  var highest = usual_rise(game.bridge.site), lowest = 0.0
+  var highest = usual_rise(game.bridge.site) + swing_room, lowest = 0.0
+  for bank in Bank.all {
+    arm = game.bridge.arm(bank)
+    for height in heights_under(arm, arm.size()) { highest = max(highest, height + swing_room) }
+  }
+
   for height in left + right {
     (highest, lowest) = (max(highest, height), min(lowest, height))
   }
 
   rows_above = F64(max(stage.road_row - 2, 1))
   rows_below = F64(max(stage.river_row() - stage.road_row - 1, 1))
-  mm_per_row = max((highest + swing_room) / rows_above, -lowest / rows_below)
+  mm_per_row = max(highest / rows_above, -lowest / rows_below)
   Pose { stage, left, right, mm_per_row }
 }
 
-// About how high a well-aimed arm stands before its last pieces bring it down.
-fn usual_rise(site: Site) -> F64 { 0.6 * F64(site.flex * site.span.ceil_div(2).pow(4)) }
+// How high an arm may stand before its last pieces bring it down, if it's aimed within a few mm/m.
+fn usual_rise(site: Site) -> F64 { 200.0 + 0.7 * F64(site.flex * site.span.ceil_div(2).pow(4)) }
 
 pub fn heights_under(arm: Arm, load: Int) -> List<F64> {
   List.filled_by(arm.size() + 1, count => F64(arm.point(count, load).height))
