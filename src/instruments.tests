@@ -160,3 +160,9 @@ test "the header has each site's supply, and counts its storm down to zero" {
     for _ in 0..40 { game.tick() }
   }
 }
+
+test "a height gap of five digits doesn't run into its title" {
+  var game = Game.new(:gorge, 1)
+  place_near(edit game, [-65, 65, -65, 65, -65, 65, -65, 65])
+  expect panel(game).text().lines()[2].starts_with(" Height gap -1")
+}

@@ -1,5 +1,5 @@
 import ./arm { Angle }
-import ./players { creek_game, place_near, wait_for_end, wait_for_swing }
+import ./players { creek_game, place_near, place_straight, wait_for_end, wait_for_swing }
 import ./screens { number_after }
 import ./site { Site }
 
@@ -77,4 +77,12 @@ test "each reading appears below its joint as the truck gets there, and none hid
   }
 
   expect log_of(game, columns).lines()[1].replace(" ", "") == figures
+}
+
+test "readings of three digits don't run together at 80 columns" {
+  var game = Game.new(:gorge, 1)
+  place_near(edit game, [-65, -65, -65, -65])
+  place_straight(edit game, 10)
+  wait_for_end(edit game)
+  expect log_of(game).lines()[1].words().count() == 1 + 15  // The unit, and each joint.
 }
