@@ -93,9 +93,9 @@ test "the figures, the needles and the mark agree with the game, in a window of 
   angle = game.crane.angle
   gap = survey.forecast(game.bridge, Angle(angle)).mismatch()
   limit = tolerance(site)
-  expect number_after(text, "Angle") == angle
-  expect number_after(text, "Height gap") == gap.height
-  expect number_after(text, "Slope gap") == gap.slope
+  expect number_after(text, "Angle ") == angle
+  expect number_after(text, "Height gap ") == gap.height
+  expect number_after(text, "Slope gap ") == gap.slope
   expect is_at(needle_column(cells[1]), angle, 90, columns)
   expect is_at(needle_column(cells[2]), gap.height, 4 * limit.height, columns)
   expect is_at(needle_column(cells[3]), gap.slope, 4 * limit.slope, columns)

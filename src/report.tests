@@ -1,5 +1,7 @@
 import ./arm { Angle }
-import ./players { creek_game, place_near, place_straight, wait_for_end, wait_for_swing }
+import ./players {
+  creek_game, place_near, place_straight, wait_for_angle, wait_for_end, wait_for_swing,
+}
 import ./screens { number_after }
 import ./site { Site }
 
@@ -57,7 +59,7 @@ test "each reading appears below its joint as the truck gets there, and none hid
   stage = Stage.new(columns, 18, site)
   var figures = "mm/m"
   for joint, bump in bumps {
-    expect log_of(game, columns).lines()[1].replace(" ", "") == figures
+    expect log_of(game, columns).lines()[1].words().list().join(" ") == figures
     while game.joints_crossed() <= joint { game.tick() }
 
     text = log_of(game, columns)
@@ -67,16 +69,16 @@ test "each reading appears below its joint as the truck gets there, and none hid
     cup = lines[3].replace("█", "").replace("░", "")
     expect number_after(cup, "coffee") == truck.coffee_left(bumps[..joint + 1], bumps.size)
     if joint == game.bridge.left.size() {
-      figures.add("│")
+      figures.add(" │")
       expect number_after(lines[2], " ") == bump.kink
       expect (number_after(lines[2], " and a ") else 0) == bump.step.abs()
       expect lines[2].ends_with("step up") == (bump.step > 0)
     } else {
-      figures.add(signed(bump.kink))
+      figures.add(" {signed(bump.kink)}")
     }
   }
 
-  expect log_of(game, columns).lines()[1].replace(" ", "") == figures
+  expect log_of(game, columns).lines()[1].words().list().join(" ") == figures
 }
 
 test "readings of three digits don't run together at 80 columns" {
@@ -85,4 +87,25 @@ test "readings of three digits don't run together at 80 columns" {
   place_straight(edit game, 10)
   wait_for_end(edit game)
   expect log_of(game).lines()[1].words().count() == 1 + 15  // The unit, and each joint.
+}
+
+test "the longest readings stay apart, each below its joint, at every site and narrow width" {
+  site = each(Site.all)
+  var game = Game.new(site, 1)
+  for _ in 0..site.span {
+    wait_for_angle(edit game, -60, margin: 5)
+    game.release()
+  }
+
+  wait_for_end(edit game)
+  var figures = truck.readings(game.bridge).map(bump => signed(bump.kink))
+  figures[game.bridge.left.size()] = "│"
+  for columns in 76..=120 {
+    (text, stage) = (log_of(game, columns), Stage.new(columns, 18, site))
+    line = text.lines()[1]
+    expect line.words().list().join(" ") == "mm/m {figures.join(" ")}"
+    for joint in 0..=site.span {
+      expect line.char_list()[stage.left_edge + joint * stage.segment_columns] != ' '
+    }
+  }
 }
