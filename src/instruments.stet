@@ -122,7 +122,7 @@ fn Gauge.draw_track(self, edit frame: Frame, limit: Int, inside: (Str, Rgb), out
 fn Gauge.draw_reading(self, edit frame: Frame, title: Str, unit: Str, reading: Int?, ink: Rgb) {
   frame.put(1, @row, title, on_board(color.plain))
   value = reading else return
-  frame.put(11, @row, "{signed(value).pad_start(6)} {unit}", on_board(ink, bold: true))
+  frame.put(12, @row, "{signed(value).pad_start(5)} {unit}", on_board(ink, bold: true))
   @put(edit frame, value, if @position(value) % 2 == 0 { "▌" } else { "▐" }, ink)
 }
 

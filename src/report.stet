@@ -13,6 +13,7 @@ const truck_paint = rgb(0xffffff)
 const tire = rgb(0x080808)
 const coffee = rgb(0xd7875f)
 const cup_columns = 20
+const unit = "mm/m"
 
 // The truck feels a joint for this share of the next segment.
 const bounce_share = 0.6
@@ -53,25 +54,27 @@ pub fn draw_truck(edit picture: Picture, pose: Pose, game: Game) {
   picture.write(front - 2 - cry.size / 2, wheels - 2, cry, color.plain)
 }
 
-// Takes the place of the gauges. Each reading is written below its joint.
+// Takes the place of the gauges. Each reading is written below its joint, or a little to the right
+// if it would touch the one before.
 pub fn draw_log(edit frame: Frame, game: Game) {
   bridge = game.bridge
   stage = Stage.new(frame.columns, frame.rows, bridge.site)
   felt = felt_so_far(game)
   frame.put(1, 0, radio_message(game, felt), on_board(color.plain))
-  frame.put(1, 1, "mm/m", on_board(color.muted))
+  frame.put(1, 1, unit, on_board(color.muted))
+  var used = 1 + unit.size
   for joint, bump in felt {
     style = on_board(reaction(bump.severity()).ink, bold: true)
     column = stage.left_edge + joint * stage.segment_columns
     is_middle = joint == bridge.left.size()
-    reading = if is_middle {
-      "{signed(bump.kink)} and {step_words(bump)}"
-    } else {
-      signed(bump.kink)
+    reading = if is_middle { "│" } else { signed(bump.kink) }
+    start = max(column - reading.char_count() / 2, used + 1)
+    frame.put(start, 1, reading, style)
+    used = start + reading.char_count()
+    if is_middle {
+      words = "{signed(bump.kink)} and {step_words(bump)}"
+      frame.put(column - words.size / 2, 2, words, style)
     }
-
-    if is_middle { frame.put(column, 1, "│", style) }
-    frame.put(column - reading.size / 2, if is_middle { 2 } else { 1 }, reading, style)
   }
 
   left = truck.coffee_left(felt, bridge.site.span + 1)
