@@ -83,7 +83,7 @@ fn shown_angle(game: Game) -> Int? {
   if game.phase is :swinging { return game.crane.angle }
   match try game.last_release {
     :fell(_, angle) => angle
-    :fixed(bank) => Int(try game.bridge.arm(bank).joints.last())
+    :fixed(bank) => Int(game.bridge.arm(bank).joints.last() else panic("a segment was fixed there"))
   }
 }
 
