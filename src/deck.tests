@@ -17,12 +17,12 @@ fn drawn(draw: fn(edit Picture)) -> List<List<Cell>> {
   cells_of(frame)
 }
 
-// How far down a column the first block or dot of this color is, in rows. It looks below the
-// trolley, which has the color of a swinging segment.
+// How far down a column the first block or dot of this color is, in rows. For a swinging segment it
+// looks below the trolley, which has the same color.
 fn top_of(cells: [List<Cell>], column: Int, ink: Rgb) -> F64? {
   for row, line in cells {
     cell = line.get(column) else continue
-    if row <= cable_row or not cell.has_ink(ink) { continue }
+    if (row <= cable_row and ink == color.caution) or not cell.has_ink(ink) { continue }
     if "▁▂▃▄▅▆▇█".char_list().find(cell.glyph) is some(index) {
       return if cell.style.reverse { F64(row) } else { F64(row + 1) - F64(index + 1) / 8.0 }
     }
@@ -89,8 +89,16 @@ test "the arms, the forecast and the swinging segment are drawn where they are" 
   angles: [Angle; 14],
   placed: u8,
 ) {
+  expect_drawn_in_place(site, seed, angles, placed % site.span)
+}
+
+// One of its dots belongs exactly on the line between the cable's row and the next.
+test "a forecast that rises to the cable is drawn where it is" {
+  expect_drawn_in_place(:falls, 0, [60, 56, 60, 59, 60, 59, 60, 60, 60], 8)
+}
+
+fn expect_drawn_in_place(site: Site, seed: u64, angles: [Angle], count: Size) {
   var game = Game.new(site, seed)
-  count = placed % site.span
   place_near(edit game, angles[..count])
   wait_until_near(edit game, angles[count])
   if game.ending() == :storm { return }  // Nothing is swinging any more.
