@@ -59,19 +59,22 @@ These hold for every call that returns. An attempt lasts until you restart or le
 - **At the screen.** No claim covers drawing. Tests read back the angle, the gaps, the tolerances,
   the needles, the ▼, the arms, the dots, the truck's log and the verdict, at every site.
 - **At the keys and the timer.** Which key restarts, leaves or lets go is only tested. So is that
-  ticks arrive, and that a press which comes with an overdue tick is delivered at the same instant.
+  ticks arrive, that they wait for a stalled terminal, and that a press which comes with an overdue
+  tick is delivered at the same instant. Nothing covers frames that were sent and not yet shown.
 - **At the figures.** The claims take each site's tolerance, supply and storm time from
-  src/site.stet, and tests check those. How much coffee a bump spills is only tested, though it's
-  proved that the cup stays full only on a ride with no bumps.
+  src/site.stet, and the bolts' reach and a segment's length from src/arm.stet. Tests check those.
+  How much coffee a bump spills is only tested, though it's proved that the cup stays full only on a
+  ride with no bumps.
 
 ## What's only tested
 The crane's swing, the angle that the ▼ marks, the forecast while an arm settles, the pace of the
-drive, that the screen never flashes, that every game ends, and that simulated players can close
-every site.
+drive, that a well-aimed arm holds still in the picture until it takes a piece, that the screen never
+flashes, that every game ends, and that simulated players can close every site.
 
 That nothing panics isn't proved. Indexes, arithmetic, the range of the crane's swing and each
 plain `require` are checked at run time.
 
 ## The code
 The rules are in src/: `arm`, `bridge`, `site`, `survey`, `truck`, `crane`, `game` and `app`, none of
-which knows about the screen. `view` has the layout and the keys, and the other modules draw.
+which knows about the screen. `view` has the layout and the keys, `output` tells it when the terminal
+is behind, and the other modules draw.
