@@ -5,6 +5,9 @@ import ./game { Game, is_press_outcome }
 import ./site { Site }
 import ./truck { Stars }
 
+// How much has to be played after a resume before Space works, so that a pause can't do the aiming.
+const steadying_time = 1s
+
 pub type Mode = choosing | playing | paused
 
 // When a tick ran, by the screen's clock, and the game as it was until then.
@@ -16,7 +19,8 @@ pub type App {
   pub readonly mode: Mode = :choosing,
   best: Map<Site, Stars> = Map(),
   seeds: random.Rng,
-  last_tick: Tick? = none,  // It's forgotten once anything else changes the game.
+  last_tick: Tick? = none,       // It's forgotten once anything else changes the game.
+  resumed_at: Duration? = none,  // The game's own time at this attempt's last resume.
 }
   claim if @last_tick is some(tick) { tick.before.bridge == @game.bridge }
 
@@ -31,6 +35,11 @@ pub type App {
   }
 
   claim every method except [release, release_at] { identical(@best, old @best) }
+
+// Whether a press counts, when the screen shows `seen`.
+spec fn takes_press(app: App, seen: Game) -> Bool {
+  app.mode is :playing and if app.resumed_at is some(resumed) { seen.time - resumed >= 1s }
+}
 
 // Whether a press left the best stars as they should be. Only the site that's being played can
 // gain any, and none are ever lost.
@@ -59,12 +68,18 @@ pub fn App.game_on_screen(self, now: Duration) -> read Game {
   if @last_tick is some(tick) and tick.time == now { tick.before } else { @game }
 }
 
+// Whether `game`, which is a moment of this attempt, is too soon after a resume to let go.
+pub fn App.is_steadying(self, game: Game) -> Bool {
+  @resumed_at is some(resumed) and game.time - resumed < steadying_time
+}
+
 // Leaves the game, and shows the site that's `offset` places on. The list wraps around.
 pub fn App.choose(edit self, offset: Int) {
   site = Site.all[(Int(@site()) + offset).floor_mod(Site.all.size)]
   @game = Game.new(site, @seeds.next())
   @mode = :choosing
   @last_tick = none
+  @resumed_at = none
 }
 
 pub fn App.start(edit self) {
@@ -73,9 +88,11 @@ pub fn App.start(edit self) {
   @game = Game.new(@site(), @seeds.next())
   @mode = :playing
   @last_tick = none
+  @resumed_at = none
 }
 
 pub fn App.toggle_pause(edit self) {
+  if @mode is :paused { @resumed_at = @game.time }
   @mode = match @mode {
     :playing => :paused
     :paused => :playing
@@ -84,10 +101,10 @@ pub fn App.toggle_pause(edit self) {
 }
 
 pub fn App.release(edit self) {
-  claim if old @mode is :playing { is_press_outcome(old @game, @game.bridge) }
+  claim if takes_press(old self, old @game) { is_press_outcome(old @game, @game.bridge) }
   claim keeps_best(old self, self, truck.stars(@game.bridge))
 
-  if @mode is not :playing { return }
+  if @mode is not :playing or @is_steadying(@game) { return }
   @game.release()
   @last_tick = none
 
@@ -99,12 +116,13 @@ pub fn App.release(edit self) {
 // A key that comes while the terminal is behind is delivered at the same instant as the overdue
 // tick, and after it. The player hasn't seen that tick, so the press is put before it.
 pub fn App.release_at(edit self, now: Duration) {
-  claim if old @mode is :playing {
+  claim if takes_press(old self, (old self).game_on_screen(now)) {
     is_press_outcome((old self).game_on_screen(now), @game.bridge)
   }
 
   claim keeps_best(old self, self, truck.stars(@game.bridge))
 
+  if @is_steadying(@game_on_screen(now)) { return }
   if @mode is :playing and @last_tick is some(tick) and tick.time == now {
     @game = tick.before
     @release()

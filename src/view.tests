@@ -443,3 +443,149 @@ test "the last row lists just the keys that do something" {
   expect player.screen().lines().last()
     == " enter {if aims { "next site" } else { "try again" }}  {others}"
 }
+
+// A player at Miller's Creek, whose first segment is swinging near this angle.
+fn Player.watching(angle: Int) -> Player {
+  var player = Player.new()
+  player.press(" ")
+  player.skip_until(now => now.phase is :swinging and (now.crane.angle - angle).abs() <= 1)
+  player
+}
+
+fn Player.pause_and_resume(edit self) {
+  @press("p")
+  @wait(100ms)
+  @press("p")
+}
+
+test "Space that comes with a resume does nothing, and isn't remembered" {
+  var player = Player.watching(30)
+  player.press("p")
+  player.press("p ")
+  expect player.reading("Supply") == 12 and player.app.game.phase is :swinging
+  player.wait(2s)
+  expect player.reading("Supply") == 12 and player.screen().contains("Segment 1 of 4 on the left.")
+}
+
+test "Space right after a resume drops nothing in the river" {
+  var player = Player.watching(each(70, -70))
+  player.pause_and_resume()
+  player.press(" ")
+  expect player.screen().contains("Supply 12 ■■■■■■■■□□□□ 4 spare")
+}
+
+test "Space works again on the frame that ends the second, at the angle that it shows" {
+  var player = Player.watching(60)
+  expect player.screen().contains("Storm in 1:11")
+  left_at_pause = player.app.game.time_left()
+  player.pause_and_resume()
+  player.wait(975ms)
+  player.press(" ")
+  expect player.reading("Supply") == 12
+  player.wait(25ms)
+  seen = player.reading("Angle") else panic("no angle is shown")
+  player.press(" ")
+  expect player.app.game.bridge.left.joints == [arm.Angle(seen)]
+  expect player.app.game.time_left() == left_at_pause - 1s
+  expect player.screen().contains("Storm in 1:10")
+}
+
+test "Space that comes with the tick that ends the second does nothing" {
+  var player = Player.watching(60)
+  paused_at = player.app.game.time
+  player.pause_and_resume()
+  player.wait(975ms)
+  player.session.advance(tick_time)
+  player.press(each(" ", "  "))
+  expect player.reading("Supply") == 12 and player.app.game.time == paused_at + 1s
+  player.press(" ")
+  expect player.reading("Supply") == 11
+}
+
+test "a pause, a resume and Space that all come with a tick start a whole second" {
+  var player = Player.watching(30)
+  player.session.advance(tick_time)
+  player.press("pp ")
+  player.wait(975ms)
+  player.press(" ")
+  expect player.reading("Supply") == 12
+  player.wait(25ms)
+  player.press(" ")
+  expect player.reading("Supply") == 11
+}
+
+test "each resume starts the second afresh" {
+  var player = Player.watching(30)
+  for _ in 0..2 {
+    player.pause_and_resume()
+    player.wait(600ms)
+  }
+
+  player.press(" ")
+  expect player.reading("Supply") == 12
+  player.wait(400ms)
+  player.press(" ")
+  expect player.reading("Supply") == 11
+}
+
+test "the storm can arrive within the second" {
+  var player = Player.new()
+  player.press(" ")
+  for _ in 0..7 { player.place_at(survey.best_angle(player.app.game.bridge)) }
+  player.skip_until(now => now.time_left() == 500ms)
+  player.pause_and_resume()
+  for _ in 0..20 {
+    player.press(" ")
+    player.wait(tick_time)
+  }
+
+  expect player.screen().contains("THE STORM IS HERE")
+  expect player.screen().contains("The gap still needs 1 segment.")
+}
+
+test "the second stands still while the window is too small, which starts none of its own" {
+  has_paused = each(false, true)
+  var player = Player.watching(30)
+  if has_paused { player.pause_and_resume() }
+  player.session.resize((60, 24))
+  _ = player.screen()
+  player.wait(2s)
+  player.session.resize((80, 24))
+  _ = player.screen()
+  player.press(" ")
+  expect player.reading("Supply") == if has_paused { 12 } else { 11 }
+}
+
+test "a new attempt doesn't wait for the last one's second" {
+  var player = Player.watching(60)
+  player.pause_and_resume()
+  for key in each("r", "pr", escape + " ").chars { player.press("{key}") }
+  player.skip_until(now => now.phase is :swinging)
+  player.press(" ")
+  expect player.reading("Supply") == 11
+}
+
+test "pauses that end a second before the next press change nothing" {
+  var steady = Player.new(), pausing = Player.new()
+  steady.press(" ")
+  pausing.press(" ")
+  for segment in 0..8 {
+    steady.place_at(survey.best_angle(steady.app.game.bridge))
+    pressed_at = steady.app.game.time
+    if segment is 0 | 3 | 7 {
+      pausing.skip_until(now => now.time == pressed_at - 1s)
+      pausing.pause_and_resume()
+      pausing.wait(1s)
+    }
+
+    pausing.skip_until(now => now.time == pressed_at)
+    pausing.press(" ")
+  }
+
+  steady.skip_until(now => now.phase is :over)
+  pausing.skip_until(now => now.phase is :over)
+  expect pausing.app.game.bridge == steady.app.game.bridge
+  expect pausing.app.game.time_left() == steady.app.game.time_left()
+  expect pausing.app.best_stars(:creek) == 3 and steady.app.best_stars(:creek) == 3
+  expect pausing.screen() == steady.screen() and steady.screen().contains("THE TIPS MEET!  ★★★")
+}
