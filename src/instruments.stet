@@ -33,8 +33,9 @@ pub fn draw_header(edit frame: Frame, game: Game) {
   frame.put(frame.columns - clock.size - 1, 0, clock, on_board(ink, bold: true))
 }
 
-pub fn draw(edit frame: Frame, game: Game) {
-  (message, ink) = advice(game)
+// `is_steadying` says that it's too soon after a resume to let go.
+pub fn draw(edit frame: Frame, game: Game, is_steadying: Bool) {
+  (message, ink) = advice(game, is_steadying)
   frame.put(1, 0, message, on_board(ink))
   draw_angle(edit frame, game)
 
@@ -44,9 +45,13 @@ pub fn draw(edit frame: Frame, game: Game) {
   draw_gap(edit frame, 3, "Slope gap", "mm/m", gap?.slope, limit.slope)
 }
 
-fn advice(game: Game) -> (Text, Rgb) {
+fn advice(game: Game, is_steadying: Bool) -> (Text, Rgb) {
   bridge = game.bridge
   if game.phase is :swinging {
+    if is_steadying {
+      return ("Steady... Space works again in a moment.", color.caution)
+    }
+
     if bridge.still_needed() == 1 {
       return ("Last segment! Fix it while both gaps are within tolerance.", color.caution)
     }

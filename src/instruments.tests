@@ -8,7 +8,7 @@ type Width = Int where 76 <= it <= 250
 
 fn panel(game: Game, columns: Int = 80) -> Frame {
   var frame = Frame.new((columns, rows))
-  draw(edit frame, game)
+  draw(edit frame, game, is_steadying: false)
   frame
 }
 

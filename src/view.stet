@@ -41,7 +41,7 @@ fn show_game(app: App, support: ColorSupport) {
 
   board(instruments.rows, (edit frame) => {
     if app.game.truck_position() is none {
-      instruments.draw(edit frame, app.game)
+      instruments.draw(edit frame, app.game, app.is_steadying(app.game))
     } else {
       report.draw_log(edit frame, app.game)
     }

@@ -9,6 +9,8 @@ const left = "\x1b[D"
 const right = "\x1b[C"
 const escape = "\x1b"
 
+const steady_advice = "Steady... Space works again in a moment."
+
 type Player { app: App, session: ui.Session, support: ColorSupport = :true_color }
 
 fn Player.new(size: (Int, Int) = (80, 24)) -> Player {
@@ -458,13 +460,21 @@ fn Player.pause_and_resume(edit self) {
   @press("p")
 }
 
+fn Player.advice(edit self) -> Text {
+  screen = @screen()
+  lines = screen.lines()
+  lines[lines.size - 5].trim()
+}
+
 test "Space that comes with a resume does nothing, and isn't remembered" {
   var player = Player.watching(30)
   player.press("p")
   player.press("p ")
   expect player.reading("Supply") == 12 and player.app.game.phase is :swinging
+  expect player.advice() == steady_advice
   player.wait(2s)
-  expect player.reading("Supply") == 12 and player.screen().contains("Segment 1 of 4 on the left.")
+  expect player.reading("Supply") == 12
+  expect player.advice().starts_with("Segment 1 of 4 on the left.")
 }
 
 test "Space right after a resume drops nothing in the river" {
@@ -535,12 +545,14 @@ test "the storm can arrive within the second" {
   player.skip_until(now => now.time_left() == 500ms)
   player.pause_and_resume()
   for _ in 0..20 {
+    expect player.advice() == steady_advice
     player.press(" ")
     player.wait(tick_time)
   }
 
   expect player.screen().contains("THE STORM IS HERE")
   expect player.screen().contains("The gap still needs 1 segment.")
+  expect player.advice() == "The crew has stopped work."
 }
 
 test "the second stands still while the window is too small, which starts none of its own" {
@@ -588,4 +600,51 @@ test "pauses that end a second before the next press change nothing" {
   expect pausing.app.game.time_left() == steady.app.game.time_left()
   expect pausing.app.best_stars(:creek) == 3 and steady.app.best_stars(:creek) == 3
   expect pausing.screen() == steady.screen() and steady.screen().contains("THE TIPS MEET!  ★★★")
+}
+
+test "a segment that arrives within the second has to wait for its end" {
+  (paused_at, settling, steadying) =
+    each((800ms, 300ms, 700ms), (125ms, 975ms, 25ms), (100ms, 1s, 0s), (50ms, 1050ms, 0s))
+  var player = Player.watching(30)
+  player.press(" ")
+  player.wait(paused_at)
+  player.pause_and_resume()
+  for (advice, time) in [
+    ("Fixed. The left arm takes the weight.", settling),
+    (steady_advice, steadying),
+  ] {
+    for _ in 0..time.ms() / tick_time.ms() {
+      expect player.advice() == advice
+      player.press(" ")
+      player.wait(tick_time)
+    }
+  }
+
+  expect player.advice().starts_with("Segment 1 of 4 on the right.")
+  expect player.reading("Supply") == 11
+  player.press(" ")
+  expect player.reading("Supply") == 10
+}
+
+test "during the second, every frame is as it would have been, apart from the advice" {
+  var plain = Player.watching(-30), resumed = Player.watching(-30)
+  resumed.pause_and_resume()
+  for _ in 0..40 {
+    expect resumed.screen() == plain.screen().replace(plain.advice(), steady_advice)
+    resumed.press(" ")
+    resumed.wait(tick_time)
+    plain.wait(tick_time)
+  }
+
+  expect resumed.screen() == plain.screen()
+}
+
+test "a pause leaves the advice and the gauges as they were" {
+  var player = Player.watching(30)
+  if each(false, true) { player.pause_and_resume() }
+  before = player.screen()
+  player.press("p")
+  player.wait(2s)
+  expect player.screen().contains("Paused")
+  expect player.screen().lines()[19..23] == before.lines()[19..23]
 }
