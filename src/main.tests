@@ -1,4 +1,5 @@
 // These tests run the real main on a fake terminal. Time is simulated, so waiting takes no time.
+import sim
 import sockets { FakeSignals }
 import system { FakeEnv, FakeLog, FakeStdin, FakeStdout }
 import tasks
@@ -131,4 +132,47 @@ test "however long the terminal stalls, the swing goes on from where it stopped"
 
   expect angles.size > 30
   for i in 1..angles.size { expect (angles[i] - angles[i - 1]).abs() <= 3 }
+}
+
+// The game is resumed at 4 s, so without a stall the second ends at 5 s.
+test "after a resume, Space lets go exactly when the screen has stopped saying Steady" {
+  run_as_written()
+  sim.set_max_delay(0ms)  // The second is timed to the millisecond here.
+  (stall_length, pressed_at, lets_go) = each(
+    (0s, 4010ms, false),
+    (0s, 4990ms, false),
+    (0s, 5000ms, false),
+    (0s, 5001ms, true),
+    (1s, 5200ms, false),
+    (1s, 5900ms, false),
+    (1s, 6200ms, true),
+  )
+
+  Stdin.after(1s, " ")
+  Stdin.after(3510ms, "p")
+  Stdin.after(4s, "p")
+  Stdin.after(pressed_at, " p")
+  Stdin.after(7s, "q")
+  stall = Stall.new(4510ms, stall_length)
+  (exit_code, seen) =
+    tasks.all(() => with Stdout = stall { main() }, () => screen_after(pressed_at))
+
+  expect exit_code == 0 and seen.contains("Steady...") == not lets_go
+  expect number_after(last_screen(), "Supply") == if lets_go { 11 } else { 12 }
+  if lets_go {
+    expect number_after(last_screen(), "Angle") == number_after(seen, "Angle")
+  }
+}
+
+test "a suspend or a stall starts no wait for Space" {
+  run_as_written()
+  is_suspended = each(true, false)
+  Stdin.after(1s, " ")
+  if is_suspended { Stdin.after(2210ms, "\x1a") }
+  Stdin.after(3010ms, " p")
+  Stdin.after(4s, "q")
+  with Stdout = Stall.new(2210ms, if is_suspended { 0s } else { 600ms }) { expect main() == 0 }
+
+  // A suspend leaves the full screen too, so this looks at all of the output.
+  expect Stdout.out.contains("Fixed.") and not Stdout.out.contains("Steady")
 }

@@ -648,3 +648,60 @@ test "a pause leaves the advice and the gauges as they were" {
   expect player.screen().contains("Paused")
   expect player.screen().lines()[19..23] == before.lines()[19..23]
 }
+
+// Keys that come together. If `is_with_tick`, a tick that hasn't been drawn comes with them.
+type Keys = space | two_spaces | p | p_space | space_p | p_p_space
+type Ticks = Int where 0 <= it <= 45
+data Step { wait: Ticks, keys: Keys, is_with_tick: Bool }
+
+table typed(keys: Keys) -> Str {
+  :space      => " "
+  :two_spaces => "  "
+  :p          => "p"
+  :p_space    => "p "
+  :space_p    => " p"
+  :p_p_space  => "pp "
+}
+
+// The ticket's rule, on a game that's never told of a pause. `locked` counts ticks.
+type Model { game: Game, is_paused: Bool = false, locked: Int = 0 }
+
+fn Model.tick(edit self) {
+  if @is_paused { return }
+  @game.tick()
+  @locked = max(@locked - 1, 0)
+}
+
+// Space goes by the frame before the tick, and a pause begins after it.
+fn Model.press(edit self, keys: Str, is_with_tick: Bool) {
+  if keys.starts_with(" ") and not @is_paused and @locked == 0 { @game.release() }
+  if is_with_tick { @tick() }
+  for _ in 0..keys.count("p") {
+    if @is_paused { @locked = 40 }
+    @is_paused = not @is_paused
+  }
+}
+
+// These few steps can't bring the storm or finish the arms.
+test "any mix of pauses and presses agrees with a game that was never paused" (steps: [Step; 7]) {
+  set_time_limit(120s)
+  var player = Player.watching(0), model = Model { game: player.app.game }
+  for step in steps {
+    if not model.game.bridge.is_building() { return }  // Too many segments have fallen.
+    for _ in 0..step.wait {
+      player.app.tick()
+      model.tick()
+    }
+
+    is_held_up = model.game.phase is :swinging and model.locked > 0
+    expect (player.advice() == steady_advice) == is_held_up
+    if step.is_with_tick { player.session.advance(tick_time) }
+    player.press(typed(step.keys))
+    model.press(typed(step.keys), step.is_with_tick)
+
+    shown = player.app.game
+    expect shown.bridge == model.game.bridge and shown.crane.angle == model.game.crane.angle
+    expect shown.time_left() == model.game.time_left()
+    expect (player.app.mode is :paused) == model.is_paused
+  }
+}
