@@ -34,6 +34,24 @@ pub type App {
     if old @mode is not :playing { identical(@game, old @game) }
   }
 
+  // Whatever ends a pause is noted as a resume, and nothing else is. No segment is let go until a
+  // full second has been played since.
+  claim if @last_tick is some(tick) { tick.before.time <= @game.time }
+  claim every method except [start, choose] {
+    if old @mode is :paused and @mode is not :paused {
+      @resumed_at == some(@game.time)
+    } else {
+      @resumed_at == old @resumed_at
+    }
+  }
+  claim every method except [start, choose] {
+    if old @resumed_at is some(resumed) and @game.bridge != old @game.bridge {
+      old @game.time - resumed >= 1s
+    }
+  }
+
+  // A bridge's stars have been counted already, so a press that's ignored loses none.
+  claim truck.stars(@game.bridge) <= (@best.get(@game.bridge.site) else 0)
   claim every method except [release, release_at] { identical(@best, old @best) }
 
 // Whether a press counts, when the screen shows `seen`.
@@ -70,6 +88,8 @@ pub fn App.game_on_screen(self, now: Duration) -> read Game {
 
 // Whether `game`, which is a moment of this attempt, is too soon after a resume to let go.
 pub fn App.is_steadying(self, game: Game) -> Bool {
+  claim if @mode is :playing { result == not takes_press(self, game) }
+
   @resumed_at is some(resumed) and game.time - resumed < steadying_time
 }
 
@@ -84,6 +104,7 @@ pub fn App.choose(edit self, offset: Int) {
 
 pub fn App.start(edit self) {
   claim is_unstarted(@game.bridge, (old self).site()) and @mode is :playing
+  claim @resumed_at is none
 
   @game = Game.new(@site(), @seeds.next())
   @mode = :playing
@@ -92,6 +113,8 @@ pub fn App.start(edit self) {
 }
 
 pub fn App.toggle_pause(edit self) {
+  claim identical(@game, old @game)
+
   if @mode is :paused { @resumed_at = @game.time }
   @mode = match @mode {
     :playing => :paused
@@ -101,16 +124,22 @@ pub fn App.toggle_pause(edit self) {
 }
 
 pub fn App.release(edit self) {
-  claim if takes_press(old self, old @game) { is_press_outcome(old @game, @game.bridge) }
+  claim if takes_press(old self, old @game) {
+    is_press_outcome(old @game, @game.bridge)
+  } else {
+    identical(self, old self)
+  }
+
   claim keeps_best(old self, self, truck.stars(@game.bridge))
 
   if @mode is not :playing or @is_steadying(@game) { return }
+  (site, best) = (@site(), @best_stars(@site()))
   @game.release()
   @last_tick = none
 
   // The stars count as soon as the tips meet, even if the player doesn't wait for the truck.
   earned = truck.stars(@game.bridge)
-  if earned > @best_stars(@site()) { @best[@site()] = earned }
+  if earned > best { @best[site] = earned }
 }
 
 // A key that comes while the terminal is behind is delivered at the same instant as the overdue
@@ -118,6 +147,8 @@ pub fn App.release(edit self) {
 pub fn App.release_at(edit self, now: Duration) {
   claim if takes_press(old self, (old self).game_on_screen(now)) {
     is_press_outcome((old self).game_on_screen(now), @game.bridge)
+  } else {
+    identical(self, old self)
   }
 
   claim keeps_best(old self, self, truck.stars(@game.bridge))
@@ -147,6 +178,9 @@ pub fn App.tick_at(edit self, now: Duration) {
 }
 
 pub fn App.tick(edit self) {
+  // Time passes alike during the second after a resume, and at any other point of play.
+  claim @game.time == old @game.time + if old @mode is :playing { game.tick_time } else { 0s }
+
   if @mode is not :playing { return }
   @game.tick()
   @last_tick = none
