@@ -1,5 +1,6 @@
 // Types into the built program, PROGRAM, on a terminal of its own, and checks what it draws.
-// It holds Space down for a whole bridge, which then droops and misses.
+// It tries Space right after a resume. Then it starts again, and holds Space down for a whole
+// bridge, which droops and misses.
 import exec
 import net
 import settings
@@ -34,6 +35,16 @@ fn main() {
   wait_for(terminal, edit screen, "Miller's Creek")
   terminal.add(" ".bytes)
   wait_for(terminal, edit screen, "fix the segment")
+
+  // The second pause keeps the message up, however slow this machine is.
+  wait_for(terminal, edit screen, "Segment 1 of 4 on the left.")
+  terminal.add("pp p".bytes)
+  wait_for(terminal, edit screen, "Steady... Space works again in a moment.")
+  terminal.add("p".bytes)
+  wait_for(terminal, edit screen, "Segment 1 of 4 on the left.")
+  if not screen.frame(0).text().contains("Supply 12") { panic("Space let go after a resume") }
+
+  terminal.add("r".bytes)
   wait_for(terminal, edit screen, "Truck:", held_keys: " ")
   wait_for(terminal, edit screen, "THE TIPS MISSED")
   wait_for(terminal, edit screen, "I'm across")
