@@ -24,6 +24,9 @@ It needs a UTF-8 terminal of at least 76 by 22, and looks best in 24-bit color.
 - On the first two sites, a **▼** marks the angle that best makes up for your errors so far.
 - Let go in the red **×** zone, and the segment falls into the river. There are only a few spares.
 - The crane gets faster and gustier as the storm nears. Finish before it arrives.
+- A pause leaves the picture and the gauges up, so take your time to think. But it won't aim for
+  you: **Space does nothing for the first second after you resume**, while the swing and the storm's
+  clock go on. If a segment is swinging, the advice line says "Steady..." until Space works again.
 - A bridge that closes earns a star. It earns two if 60% of the driver's coffee survives the ride,
   and three for 80%.
 
@@ -32,11 +35,15 @@ These hold for every call that returns. An attempt lasts until you restart or le
 
 - During an attempt, a fixed joint never changes, and only a press changes the bridge. Time, wind,
   the truck and a pause never move an arm or take a segment, and a paused game stands still.
+- No segment is let go until the game's clock has run a full second since the last resume. A press
+  before then changes nothing at all. Outside that second and a pause, a press always lets a
+  swinging segment go. Pausing and resuming leave the swing, the storm's clock and the bridge alone.
 - Letting go of a swinging segment takes exactly one from the supply. If the bolts reach that far,
   it's fixed at the crane's angle, on the arm whose turn it is, and the other arm is left alone.
   Otherwise it falls, and neither arm changes. A press at any other time leaves the bridge and the
   supply as they were.
-- A press that's delivered at the same instant as a tick gets the angle from before that tick.
+- A press that's delivered at the same instant as a tick gets the angle from before that tick, and
+  does nothing if that's the tick that ends the second.
 - A new piece lowers and tilts down every earlier piece of its arm.
 - An error at one joint changes nothing before it, and grows steadily with the distance beyond it.
 - The banks take turns. Every segment is in the supply, in an arm or in the river. The work is called
@@ -57,10 +64,12 @@ These hold for every call that returns. An attempt lasts until you restart or le
 
 ## Where the proofs stop
 - **At the screen.** No claim covers drawing. Tests read back the angle, the gaps, the tolerances,
-  the needles, the ▼, the arms, the dots, the truck's log and the verdict, at every site.
-- **At the keys and the timer.** Which key restarts, leaves or lets go is only tested. So is that
-  ticks arrive, that they wait for a stalled terminal, and that a press which comes with an overdue
-  tick is delivered at the same instant. Nothing covers frames that were sent and not yet shown.
+  the needles, the ▼, the arms, the dots, the truck's log and the verdict, at every site. They also
+  check that "Steady..." shows just while a swinging segment has to wait.
+- **At the keys and the timer.** Which key pauses, restarts, leaves or lets go is only tested. So is
+  that ticks arrive, that they wait for a stalled terminal, that a suspend, a small window or a
+  stall doesn't count as a pause, and that a press which comes with an overdue tick is delivered at
+  the same instant. Nothing covers frames that were sent and not yet shown.
 - **At the figures.** The claims take each site's tolerance, supply and storm time from
   src/site.stet, and the bolts' reach and a segment's length from src/arm.stet. Tests check those.
   How much coffee a bump spills is only tested, though it's proved that the cup stays full only on a
@@ -69,7 +78,8 @@ These hold for every call that returns. An attempt lasts until you restart or le
 ## What's only tested
 The crane's swing, the angle that the ▼ marks, the forecast while an arm settles, the pace of the
 drive, that a well-aimed arm holds still in the picture until it takes a piece, that the screen never
-flashes, that every game ends, and that simulated players can close every site.
+flashes, that a paused attempt goes on just as an unpaused one would, that every game ends, and that
+simulated players can close every site.
 
 That nothing panics isn't proved. Indexes, arithmetic, the range of the crane's swing and each
 plain `require` are checked at run time.
