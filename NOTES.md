@@ -1,5 +1,11 @@
 # Notes
 
+## Open questions
+- Should legs 3 to 5 of the road have the ▼? "Only the first lap has the ▼", and otherwise a leg
+  plays as its site does. So it's on legs 1 and 2 alone, whose sites have one.
+- Where should Enter go from a closed bridge at Thunder Gorge? It goes to the next entry in the
+  list, which is now the Long Road. It used to wrap round to Miller's Creek.
+
 ## Rules that must always hold
 1. Once I've fixed a segment, its joint never changes.
 2. An arm moves only because of its load. Every new piece lowers all the earlier ones on that arm,
@@ -7,13 +13,16 @@
 3. An error at one joint carries into everything beyond it, and into nothing before it.
 4. The banks take turns, and draw whole segments from one supply. No segment appears or vanishes.
 5. The bridge closes if, and only if, it's complete and its tips agree in height and slope within
-   the tolerance that I'm shown.
+   the tolerance that I'm shown, on every leg of the road as at every site.
 6. When Space lets go, the angle that I get is the one on the screen. That's the last frame that the
    game sent, and the terminal needn't confirm it.
 7. The truck reports every bump, whether the tips met or missed.
 8. No segment is let go until a full second has been played since the last resume.
 9. Apart from that, a pause changes nothing: the swing, the storm's clock and the bridge are as they
    would have been without it.
+10. While a road goes on, my spares are 4, plus those earned, less those that fell or paid for
+    rebuilds. No key gets one back, skips a leg or scores a bridge twice.
+11. A saved record is never lost or lowered, even if the game is killed while saving.
 
 ## Other rules that a player would notice
 - A segment is 5 m long. A joint that carries n segments sags by the site's flex times n², in mm/m.
@@ -44,9 +53,35 @@
   can't keep up it slows down, and skips nothing. A key that comes while a frame is overdue applies
   to the last frame that was drawn, even if the overdue one would bring the storm. While the
   terminal takes no output at all, q waits too.
-- Every site is open from the start. Stars count from the press that closes the bridge. The best
-  ones last until the program ends, and aren't saved.
+- Every site is open from the start. Stars count from the press that closes the bridge.
+- A missed verdict has a ✗ after each gap that's beyond its tolerance.
 - Heights are exaggerated in the picture, whose scale stays the same while the arms are aimed within
   6 mm/m of the best angles. It may zoom out to keep a stray arm in sight.
 - Lightning is a thin bolt, and the screen never flashes.
 - Freedom from panics may stay unproved.
+
+### The Long Road
+- The road has 15 legs, the five sites three times round, at 100%, 75% and 50% of their tolerances,
+  rounded down. It starts with 4 spares, and a leg's supply is its span plus the spares in hand.
+- A closed bridge scores 100 a star, and 5 for each second that the storm's clock shows, which
+  rounds up. Three stars earn a spare, unless 6 are in hand. Leg 15 adds 100 for each spare in hand,
+  counting one that it earns. The header shows all of that from the closing press.
+- r rebuilds a leg that hasn't closed for 2 spares, and so does Enter on its verdict. A rebuild ends
+  a pause. With fewer than 2 spares, or once the leg has closed, r does nothing and isn't listed.
+- The road ends when leg 15 closes, or a leg fails with fewer than 2 spares in hand. Enter and r
+  start a new one only once its last verdict has been drawn.
+- Every verdict on the road says what was gained, or what a rebuild would cost.
+- "New record!" goes by the best score when the road began, in this copy or in the file. A tie isn't
+  one, and neither is a score of 0.
+- The leg, the score and the spares are always in sight. The first two take a row from the picture.
+- Escape goes back to the road's entry in the list. Stars won on the road aren't a site's own.
+
+### Records
+- The best stars, the best score and the most legs are each kept apart, and saved at the press that
+  raises them. A road itself is never saved.
+- A copy picks up what others have saved when it starts, saves, begins a road or returns to the list.
+- A file that's damaged, even one that's empty or has a field that the game doesn't know, is left
+  as it is, and so is one that can't be read or written. The game keeps its own records, and the
+  list says "Records aren't being saved." So it does if neither XDG_STATE_HOME nor HOME is set.
+- A save that failed is tried again at each of those times, and on quitting. The message goes once
+  one works.
