@@ -83,6 +83,10 @@ fn verdict(game: Game, ending: Ending) -> List<Line> {
 
 fn tip_gaps(game: Game) -> Line {
   (gap, limit) = (game.bridge.mismatch(), tolerance(game.bridge.site))
-  height = "Height off by {gap.height.abs()} mm (±{limit.height})"
-  Line { text: "{height}, slope by {gap.slope.abs()} mm/m (±{limit.slope})" }
+  height = judged(gap.height, "mm", limit.height)
+  Line { text: "Height off by {height}, slope by {judged(gap.slope, "mm/m", limit.slope)}" }
+}
+
+fn judged(gap: Int, unit: Str, limit: Int) -> Text {
+  "{gap.abs()} {unit} (±{limit}){if gap.abs() > limit { " ✗" } else { "" }}"
 }

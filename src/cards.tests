@@ -17,7 +17,20 @@ test "a miss gives both gaps in full" {
   var game = creek_game([42, 32, 18, 18, 8, 8, 2, -1])
   wait_for_end(edit game)
   expect verdict_of(game).contains("THE TIPS MISSED")
-  expect verdict_of(game).contains("Height off by 215 mm (±150), slope by 7 mm/m (±20)")
+  expect verdict_of(game).contains("Height off by 215 mm (±150) ✗, slope by 7 mm/m (±20) │")
+}
+
+test "a gap gets a ✗ only if it's beyond its tolerance" {
+  (errors, gaps) = each(
+    ([0, 0, 0, 0, 0, 0, 25, -5], "150 mm (±150), slope by 20 mm/m (±20) │"),
+    ([0, 0, 0, 0, 0, 0, -25, 6], "155 mm (±150) ✗, slope by 19 mm/m (±20) │"),
+    ([0, 0, 0, 0, 0, 0, -25, 4], "145 mm (±150), slope by 21 mm/m (±20) ✗ │"),
+    ([0, 0, 0, 0, 0, 0, 26, -5], "155 mm (±150) ✗, slope by 21 mm/m (±20) ✗ │"),
+  )
+
+  var game = creek_game(creek_angles(errors))
+  wait_for_end(edit game)
+  expect verdict_of(game).contains(gaps)
 }
 
 test "the verdict gives the gaps and the tolerances that it was judged by" (
@@ -34,6 +47,8 @@ test "the verdict gives the gaps and the tolerances that it was judged by" (
   (gap, limit) = (game.bridge.mismatch(), tolerance(site))
   expect text.contains("Height off by {gap.height.abs()} mm (±{limit.height})")
   expect text.contains("slope by {gap.slope.abs()} mm/m (±{limit.slope})")
+  expect text.contains("✗, slope") == (gap.height.abs() > limit.height)
+  expect text.contains("✗ │") == (gap.slope.abs() > limit.slope)
   expect text.contains("THE TIPS MEET!")
     == (gap.height.abs() <= limit.height and gap.slope.abs() <= limit.slope)
 }
