@@ -103,7 +103,8 @@ pub fn App.choose(edit self, offset: Int) {
 }
 
 pub fn App.start(edit self) {
-  claim is_unstarted(@game.bridge, (old self).site()) and @mode is :playing
+  claim is_unstarted(@game.bridge, (old self).site(), (old self).site().terms())
+    and @mode is :playing
   claim @resumed_at is none
 
   @game = Game.new(@site(), @seeds.next())

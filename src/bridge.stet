@@ -1,6 +1,6 @@
 // The two arms, the supply that they share, and the rule for closing the gap.
 import ./arm { Angle, Arm, Point, height_at, slope_at }
-import ./site { Site, Tolerance, tolerance }
+import ./site { Site, Terms, Tolerance }
 
 pub type Bank = left | right
 
@@ -13,13 +13,14 @@ pub data Mismatch { height: Int, slope: Int }
 // `supply` includes the segment that's on the crane. `lost` counts those that fell into the gorge.
 pub type Bridge {
   pub readonly site: Site,
+  pub readonly terms: Terms,
   pub readonly left: Arm,
   pub readonly right: Arm,
   pub readonly supply: Size,
   pub readonly lost: Size = 0,
 }
   // Every segment is in the supply, in an arm or in the gorge.
-  claim @supply + @left.joints.size + @right.joints.size + @lost == @site.span + @site.spares
+  claim @supply + @left.joints.size + @right.joints.size + @lost == @site.span + @terms.spares
 
   // The banks take turns, starting on the left, and the arms never overlap.
   claim 0 <= @left.joints.size - @right.joints.size <= 1
@@ -33,6 +34,7 @@ pub type Bridge {
 // Whether `after` has every joint of `before`, unchanged.
 pub spec fn builds_on(before: Bridge, after: Bridge) -> Bool {
   after.site == before.site
+    and after.terms == before.terms
     and extends(before.left, after.left)
     and extends(before.right, after.right)
 }
@@ -43,14 +45,17 @@ spec fn extends(before: Arm, after: Arm) -> Bool {
     and every i in 0..before.joints.size { after.joints[i] == before.joints[i] }
 }
 
-pub spec fn is_unstarted(bridge: Bridge, site: Site) -> Bool {
-  bridge.site == site and bridge.supply == site.span + site.spares
+pub spec fn is_unstarted(bridge: Bridge, site: Site, terms: Terms) -> Bool {
+  bridge.site == site and bridge.terms == terms and bridge.supply == site.span + terms.spares
 }
 
-pub fn Bridge.new(site: Site) -> Bridge {
-  claim is_unstarted(result, site)
+pub fn Bridge.new(site: Site) -> Bridge { Bridge.on_terms(site, site.terms()) }
 
-  Bridge { site, left: Arm.new(site.flex), right: Arm.new(site.flex), supply: site.supply() }
+pub fn Bridge.on_terms(site: Site, terms: Terms) -> Bridge {
+  claim is_unstarted(result, site, terms)
+
+  supply = site.span + terms.spares
+  Bridge { site, terms, left: Arm.new(site.flex), right: Arm.new(site.flex), supply }
 }
 
 pub fn Bridge.arm(self, bank: Bank) -> read Arm {
@@ -79,7 +84,7 @@ pub fn Bridge.next_bank(self) -> Bank {
 pub fn Bridge.still_needed(self) -> Size { @site.span - @left.size() - @right.size() }
 
 pub fn Bridge.is_building(self) -> Bool {
-  claim result == (not is_complete(self) and @lost <= @site.spares)
+  claim result == (not is_complete(self) and @lost <= @terms.spares)
 
   0 < @still_needed() <= @supply
 }
@@ -127,11 +132,11 @@ pub fn Bridge.status(self) -> Status {
   claim (result is :missed) == (is_complete(self) and not tips_agree(self))
 
   // The work is never called off while there are enough segments to finish it.
-  claim (result is :short) == (not is_complete(self) and @lost > @site.spares)
+  claim (result is :short) == (not is_complete(self) and @lost > @terms.spares)
 
   if @is_building() { return :building }
   if @still_needed() > 0 { return :short }
-  if @mismatch().is_within(tolerance(@site)) { :closed } else { :missed }
+  if @mismatch().is_within(@terms.tolerance) { :closed } else { :missed }
 }
 
 pub spec fn is_complete(bridge: Bridge) -> Bool {
@@ -144,7 +149,7 @@ spec fn tips_agree(bridge: Bridge) -> Bool {
   step = height_at(bridge.right, on_right, on_right) - height_at(bridge.left, on_left, on_left)
   slope_before = slope_at(bridge.left, on_left, on_left)
   slope_after = -slope_at(bridge.right, on_right, on_right)
-  limit = tolerance(bridge.site)
+  limit = bridge.terms.tolerance
   -limit.height <= step <= limit.height
     and -limit.slope <= slope_after - slope_before <= limit.slope
 }

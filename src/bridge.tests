@@ -45,3 +45,14 @@ test "both banks draw on the same spares, and the work stops when one too many i
   bridge.lose_segment()
   expect bridge.status() is :short and bridge.supply == 6
 }
+
+test "a bridge goes by its own terms, and not its site's" {
+  terms = Terms { spares: 0, tolerance: Tolerance { height: 5, slope: 1 }, has_mark: false }
+  var bridge = Bridge.on_terms(:creek, terms)
+  for angle in level_creek[..7] { bridge.fix(angle) }
+  expect bridge.supply == 1
+
+  (last, status) = each((3, Status.closed), (4, Status.missed), (70, Status.short))
+  if Angle.of(last) is some(angle) { bridge.fix(angle) } else { bridge.lose_segment() }
+  expect bridge.status() == status
+}

@@ -3,7 +3,6 @@ import extra/tui { Frame }
 import ./app { App }
 import ./color { Rgb, on_board }
 import ./game { Ending, Game }
-import ./site { tolerance }
 import ./truck { Stars }
 
 type Line { text: Text, ink: Rgb = color.plain }
@@ -82,7 +81,7 @@ fn verdict(game: Game, ending: Ending) -> List<Line> {
 }
 
 fn tip_gaps(game: Game) -> Line {
-  (gap, limit) = (game.bridge.mismatch(), tolerance(game.bridge.site))
+  (gap, limit) = (game.bridge.mismatch(), game.bridge.terms.tolerance)
   height = judged(gap.height, "mm", limit.height)
   Line { text: "Height off by {height}, slope by {judged(gap.slope, "mm/m", limit.slope)}" }
 }

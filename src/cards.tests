@@ -2,7 +2,7 @@ import ./arm { Angle }
 import ./players { creek_game, place_near, wait_for_end }
 import ./report
 import ./samples { creek_angles }
-import ./site { Site }
+import ./site { Site, tolerance }
 
 fn verdict_of(game: Game) -> Text {
   ending = game.ending() else panic("the game isn't over")

@@ -3,7 +3,7 @@ import random
 import ./arm { Angle }
 import ./bridge { Bank, Bridge, builds_on, is_complete, is_unstarted }
 import ./crane { Crane }
-import ./site { Site, weather }
+import ./site { Site, Terms, weather }
 import ./survey
 
 // The game moves in fixed steps, so a terminal that falls behind slows it down and skips nothing.
@@ -58,11 +58,13 @@ pub type Game {
   // Only time brings the storm nearer.
   claim every method except [tick] { @work_time == old @work_time }
 
-pub fn Game.new(site: Site, seed: u64) -> Game {
-  claim is_unstarted(result.bridge, site) and result.time_left() == weather(site).storm
+pub fn Game.new(site: Site, seed: u64) -> Game { Game.on_terms(site, site.terms(), seed) }
+
+pub fn Game.on_terms(site: Site, terms: Terms, seed: u64) -> Game {
+  claim is_unstarted(result.bridge, site, terms) and result.time_left() == weather(site).storm
 
   var rng = random.new(seed)
-  Game { bridge: Bridge.new(site), crane: Crane.new(edit rng), rng }
+  Game { bridge: Bridge.on_terms(site, terms), crane: Crane.new(edit rng), rng }
 }
 
 pub fn Game.time_left(self) -> Duration { weather(@bridge.site).storm - @work_time }
@@ -128,7 +130,8 @@ pub spec fn is_press_outcome(before: Game, after: Bridge) -> Bool {
 // For the last segment, the gauges show just what a press will give.
 pub proof fn last_outlook_is_exact(game: Game, shown: Bridge, after: Bridge) {
   require game.phase is :swinging, is_press_outcome(game, after), is_complete(after)
-  require after.site == game.bridge.site, game.outlook() == shown
+  require after.site == game.bridge.site, after.terms == game.bridge.terms
+  require game.outlook() == shown
   claim shown == after
 }
 

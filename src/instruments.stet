@@ -4,7 +4,6 @@ import ./arm { Angle, max_angle }
 import ./color { Rgb, on_board }
 import ./crane { max_swing }
 import ./game { Game }
-import ./site { tolerance }
 import ./survey
 
 pub const rows = 4
@@ -40,7 +39,7 @@ pub fn draw(edit frame: Frame, game: Game, is_steadying: Bool) {
   draw_angle(edit frame, game)
 
   gap = game.outlook().map(bridge => bridge.mismatch())
-  limit = tolerance(game.bridge.site)
+  limit = game.bridge.terms.tolerance
   draw_gap(edit frame, 2, "Height gap", "mm", gap?.height, limit.height)
   draw_gap(edit frame, 3, "Slope gap", "mm/m", gap?.slope, limit.slope)
 }
@@ -74,7 +73,7 @@ fn draw_angle(edit frame: Frame, game: Game) {
   gauge = Gauge.new(frame, 1, max_swing)
   gauge.draw_track(edit frame, max_angle, ("─", color.muted), ("×", color.bad))
   frame.put(gauge.note_column(), 1, "bolts reach {max_angle}", on_board(color.muted))
-  if game.phase is :swinging and game.bridge.site.has_mark {
+  if game.phase is :swinging and game.bridge.terms.has_mark {
     gauge.put(edit frame, survey.best_angle(game.bridge), "▼", color.good)
   }
 

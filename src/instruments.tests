@@ -2,7 +2,7 @@ import ./players {
   creek_game, place_near, place_well, wait_for_angle, wait_for_swing, wait_until_near,
 }
 import ./screens { Cell, cells_of, number_after }
-import ./site { Site }
+import ./site { Site, tolerance }
 
 type Width = Int where 76 <= it <= 250
 

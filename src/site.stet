@@ -36,4 +36,10 @@ pub table weather(site: Site) -> Weather {
   :gorge  => Weather { storm: 55s, swing: 3400ms, gust: 12.0 }
 }
 
-pub fn Site.supply(self) -> Size { @span + @spares }
+// What a bridge is built with, and judged by.
+pub data Terms { spares: Size, tolerance: Tolerance, has_mark: Bool }
+
+// The site's own.
+pub fn Site.terms(self) -> Terms {
+  Terms { spares: @spares, tolerance: tolerance(self), has_mark: @has_mark }
+}

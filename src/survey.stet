@@ -1,7 +1,7 @@
 // The surveyor's help: where the arms will end up, and which angle to aim for.
 import ./arm { Angle, Arm, max_angle, segment_meters }
 import ./bridge { Bank, Bridge, Mismatch, builds_on, is_complete }
-import ./site { Tolerance, tolerance }
+import ./site { Tolerance }
 
 // How many segments the next joint will carry in the end, counting its own.
 fn final_load(bridge: Bridge) -> Int {
@@ -58,7 +58,7 @@ pub fn best_angle(bridge: Bridge) -> Angle {
   require bridge.is_building()
 
   drawn = drawn_angle(bridge)
-  (later, limit) = (later_joints(bridge), tolerance(bridge.site))
+  (later, limit) = (later_joints(bridge), bridge.terms.tolerance)
   slack = Slack.new(later, limit)
   angles = List.filled_by(2 * max_angle + 1, i => Angle(i - max_angle))
   best = angles.min_by(angle => {
