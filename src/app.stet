@@ -1,7 +1,8 @@
-// What surrounds a game: choosing a site, pausing, and the best result at each site.
+// What surrounds a game: choosing a site or the road, pausing, and the best result at each site.
 import random
 import ./bridge { builds_on, is_unstarted }
 import ./game { Game, is_press_outcome }
+import ./road { Road }
 import ./site { Site }
 import ./truck { Stars }
 
@@ -13,9 +14,13 @@ pub type Mode = choosing | playing | paused
 // When a tick ran, by the screen's clock, and the game as it was until then.
 type Tick { time: Duration, before: Game }
 
-// While a site is being chosen, `game` is the one that's about to start there.
+// Where an attempt is made: at a site by itself, or on the leg that a road has reached.
+type Course = site(Site) | road(Road)
+
+// While the list is up, `game` and `road` are the ones that are about to start.
 pub type App {
   pub readonly game: Game,
+  pub readonly road: Road? = none,
   pub readonly mode: Mode = :choosing,
   best: Map<Site, Stars> = Map(),
   seeds: random.Rng,
@@ -24,34 +29,38 @@ pub type App {
 }
   claim if @last_tick is some(tick) { tick.before.bridge == @game.bridge }
 
-  // An attempt lasts until `start` or `choose`. It keeps its joints, only a press changes its
+  // An attempt lasts until `begin` starts another. It keeps its joints, only a press changes its
   // bridge, and nothing at all happens to it during a pause.
-  claim every method except [start, choose] { builds_on((old self).game.bridge, @game.bridge) }
-  claim every method except [start, choose, release, release_at] {
+  claim every method except [begin, start, choose, restart_at, go_on] {
+    builds_on((old self).game.bridge, @game.bridge)
+  }
+  claim every method except [begin, start, choose, restart_at, go_on, release, release_at] {
     @game.bridge == old @game.bridge
   }
-  claim every method except [start, choose] {
+  claim every method except [begin, start, choose, restart_at, go_on] {
     if old @mode is not :playing { identical(@game, old @game) }
   }
 
   // Whatever ends a pause is noted as a resume, and nothing else is. No segment is let go until a
   // full second has been played since.
   claim if @last_tick is some(tick) { tick.before.time <= @game.time }
-  claim every method except [start, choose] {
+  claim every method except [begin, start, choose, restart_at, go_on] {
     if old @mode is :paused and @mode is not :paused {
       @resumed_at == some(@game.time)
     } else {
       @resumed_at == old @resumed_at
     }
   }
-  claim every method except [start, choose] {
+  claim every method except [begin, start, choose, restart_at, go_on] {
     if old @resumed_at is some(resumed) and @game.bridge != old @game.bridge {
       old @game.time - resumed >= 1s
     }
   }
 
   // A bridge's stars have been counted already, so a press that's ignored loses none.
-  claim truck.stars(@game.bridge) <= (@best.get(@game.bridge.site) else 0)
+  claim if @road is none {
+    truck.stars(@game.bridge) <= (@best.get(@game.bridge.site) else 0)
+  }
   claim every method except [release, release_at] { identical(@best, old @best) }
 
 // Whether a press counts, when the screen shows `seen`.
@@ -64,7 +73,7 @@ spec fn takes_press(app: App, seen: Game) -> Bool {
 spec fn keeps_best(before: App, after: App, earned: Int) -> Bool {
   every site: Site {
     after.best_stars(site)
-      == if before.mode is :playing and site == before.site() {
+      == if before.mode is :playing and before.road is none and site == before.site() {
         max(before.best_stars(site), earned)
       } else {
         before.best_stars(site)
@@ -93,24 +102,65 @@ pub fn App.is_steadying(self, game: Game) -> Bool {
   @resumed_at is some(resumed) and game.time - resumed < steadying_time
 }
 
-// Leaves the game, and shows the site that's `offset` places on. The list wraps around.
-pub fn App.choose(edit self, offset: Int) {
-  site = Site.all[(Int(@site()) + offset).floor_mod(Site.all.size)]
-  @game = Game.new(site, @seeds.next())
-  @mode = :choosing
+// The position in the list, where the road comes after the sites.
+pub fn App.place(self) -> Int {
+  if @road is none { Int(@site()) } else { Site.all.size }
+}
+
+// The list wraps around.
+fn course_at(place: Int) -> Course {
+  site = Site.all.get(place.floor_mod(Site.all.size + 1)) else return :road(Road.new())
+  :site(site)
+}
+
+fn App.begin(edit self, course: Course, mode: Mode) {
+  seed = @seeds.next()
+  match course {
+    :site(site) => (@game, @road) = (Game.new(site, seed), none)
+    :road(road) => (@game, @road) = (Game.on_terms(road.site(), road.terms(), seed), road)
+  }
+
+  @mode = mode
   @last_tick = none
   @resumed_at = none
 }
 
-pub fn App.start(edit self) {
-  claim is_unstarted(@game.bridge, (old self).site(), (old self).site().terms())
-    and @mode is :playing
-  claim @resumed_at is none
+// Leaves the game, and shows the entry that's `offset` places on.
+pub fn App.choose(edit self, offset: Int) { @begin(course_at(@place() + offset), :choosing) }
 
-  @game = Game.new(@site(), @seeds.next())
-  @mode = :playing
-  @last_tick = none
-  @resumed_at = none
+// Starts the site, or the whole road, afresh.
+pub fn App.start(edit self) {
+  claim if old @road is none {
+    is_unstarted(@game.bridge, (old self).site(), (old self).site().terms())
+  }
+
+  claim @mode is :playing and @resumed_at is none
+
+  @begin(course_at(@place()), :playing)
+}
+
+// Whether r works, when the screen shows `seen`.
+pub fn App.can_restart(self, seen: Game) -> Bool {
+  if @mode is :choosing { return false }
+  road = @road else return true
+  match road.next_step() {
+    :rebuild => true
+    :next_leg => false
+    :new_road => @mode is :playing and seen.phase is :over
+  }
+}
+
+// Restarts a site. On the road it pays for a rebuild, or starts a new road from the last verdict.
+pub fn App.restart_at(edit self, now: Duration) {
+  if not @can_restart(@game_on_screen(now)) { return }
+  if @road is some(road) { @begin(:road(road.after_step()), :playing) } else { @start() }
+}
+
+// Moves on from a verdict.
+pub fn App.go_on(edit self) {
+  if @mode is not :playing or @game.phase is not :over { return }
+  if @road is some(road) { return @begin(:road(road.after_step()), :playing) }
+  if @game.ending() == :closed { @choose(1) } else { @start() }
 }
 
 pub fn App.toggle_pause(edit self) {
@@ -133,14 +183,20 @@ pub fn App.release(edit self) {
 
   claim keeps_best(old self, self, truck.stars(@game.bridge))
 
-  if @mode is not :playing or @is_steadying(@game) { return }
+  if @mode is not :playing or @is_steadying(@game) or @game.phase is not :swinging { return }
+
   (site, best) = (@site(), @best_stars(@site()))
   @game.release()
   @last_tick = none
 
   // The stars count as soon as the tips meet, even if the player doesn't wait for the truck.
   earned = truck.stars(@game.bridge)
-  if earned > best { @best[site] = earned }
+  if edit @road is some(road) {
+    if @game.last_release is some(:fell(_, _)) { road.lose_spare() }
+    if earned > 0 { road.close_leg(earned, @game.seconds_left()) }
+  } else if earned > best {
+    @best[site] = earned
+  }
 }
 
 // A key that comes while the terminal is behind is delivered at the same instant as the overdue

@@ -15,12 +15,14 @@ fn build(edit app: App, aims: Bool) {
   app.tick()
 }
 
-test "the list of sites wraps around" {
+test "the list wraps around, with the road after the last site" {
   var app = App.new(1)
   app.choose(-1)
-  expect app.site() is :gorge
-  app.choose(1)
-  expect app.site() is :creek
+  expect app.road == Road.new()
+  app.choose(-1)
+  expect app.site() is :gorge and app.road is none
+  app.choose(2)
+  expect app.site() is :creek and app.road is none
 }
 
 test "nothing moves before the start or during a pause" {

@@ -3,6 +3,7 @@ import extra/tui { Frame }
 import ./app { App }
 import ./color { Rgb, on_board }
 import ./game { Ending, Game }
+import ./road { Road, legs, rebuild_cost }
 import ./truck { Stars }
 
 type Line { text: Text, ink: Rgb = color.plain }
@@ -38,6 +39,15 @@ fn draw_card(edit frame: Frame, top: Int, lines: [Line]) {
 }
 
 fn briefing(app: App) -> List<Line> {
+  heading = [
+    Line { text: "M E E T   I N   T H E   M I D D L E", ink: color.caution },
+    Line { text: "" },
+  ]
+
+  heading + if app.road is some(road) { road_briefing(app, road) } else { site_briefing(app) }
+}
+
+fn site_briefing(app: App) -> List<Line> {
   site = app.site()
   hint = if site.has_mark {
     "Press when the yellow needle reaches the surveyor's ▼."
@@ -46,19 +56,29 @@ fn briefing(app: App) -> List<Line> {
   }
 
   [
-    Line { text: "M E E T   I N   T H E   M I D D L E", ink: color.caution },
-    Line { text: "" },
     Line { text: "Space fixes the swinging segment, for good." },
     Line { text: "Aim high: each new piece makes the earlier ones sag." },
     Line { text: "The dots and the gaps show how the arms will end up." },
     Line { text: hint },
     Line { text: "" },
-    Line {
-      text: "◀  {Int(site) + 1}. {site.title}  {star_row(app.best_stars(site))}  ▶",
-      ink: color.good,
-    },
+    entry(app, "{site.title}  {star_row(app.best_stars(site))}"),
     Line { text: "{site.span} segments across, {site.spares} to spare", ink: color.muted },
   ]
+}
+
+fn road_briefing(app: App, road: Road) -> List<Line> {
+  [
+    Line { text: "{legs} legs: the five sites, three times round." },
+    Line { text: "The tolerances get tighter with each lap." },
+    Line { text: "Stars and time left score. Three stars earn a spare." },
+    Line { text: "You start with {road.spares} spares, and a rebuild costs {rebuild_cost}." },
+    Line { text: "" },
+    entry(app, "The Long Road"),
+  ]
+}
+
+fn entry(app: App, title: Str) -> Line {
+  Line { text: "◀  {app.place() + 1}. {title}  ▶", ink: color.good }
 }
 
 fn star_row(stars: Stars) -> Text { "★".repeat(stars) + "☆".repeat(3 - stars) }

@@ -69,6 +69,9 @@ pub fn Game.on_terms(site: Site, terms: Terms, seed: u64) -> Game {
 
 pub fn Game.time_left(self) -> Duration { weather(@bridge.site).storm - @work_time }
 
+// What the storm's clock shows.
+pub fn Game.seconds_left(self) -> Int { @time_left().ms().ceil_div(1000) }
+
 // From 0 at the start to 1 when the storm arrives.
 pub fn Game.wind(self) -> F64 {
   @work_time.float_seconds() / weather(@bridge.site).storm.float_seconds()

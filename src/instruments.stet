@@ -1,9 +1,10 @@
-// The line above the picture, and the gauges below it that the player aims by.
+// The lines above the picture, and the gauges below it that the player aims by.
 import extra/tui { Frame }
 import ./arm { Angle, max_angle }
 import ./color { Rgb, on_board }
 import ./crane { max_swing }
 import ./game { Game }
+import ./road { Road, legs }
 import ./survey
 
 pub const rows = 4
@@ -16,20 +17,33 @@ const gauge_tolerances = 4
 
 const storm_warning = 15s
 
-pub fn draw_header(edit frame: Frame, game: Game) {
+pub fn header_rows(road: Road?) -> Size {
+  if road is none { 1 } else { 2 }
+}
+
+pub fn draw_header(edit frame: Frame, game: Game, road: Road? = none) {
   bridge = game.bridge
   frame.put(1, 0, bridge.site.title, on_board(color.plain, bold: true))
 
   needed = min(bridge.still_needed(), bridge.supply)
-  spare = bridge.supply - needed
-  frame.put(18, 0, "Supply {bridge.supply} ", on_board(color.plain))
+  supply = bridge.supply + (road?.earned() else 0)
+  spare = supply - needed
+  frame.put(18, 0, "Supply {supply} ", on_board(color.plain))
   frame.append("■".repeat(needed), on_board(color.caution))
   frame.append("□".repeat(spare) + " {spare} spare", on_board(color.muted))
 
-  seconds = game.time_left().ms().ceil_div(1000)
+  seconds = game.seconds_left()
   clock = "Storm in {seconds / 60}:{(seconds % 60).zero_pad(2)}"
   ink = if game.time_left() <= storm_warning { color.bad } else { color.plain }
   frame.put(frame.columns - clock.size - 1, 0, clock, on_board(ink, bold: true))
+  if road is some(current) { draw_progress(edit frame, current) }
+}
+
+fn draw_progress(edit frame: Frame, road: Road) {
+  frame.put(1, 1, "The Long Road", on_board(color.muted))
+  frame.put(18, 1, "Leg {road.leg} of {legs}", on_board(color.plain))
+  score = "Score {road.score}"
+  frame.put(frame.columns - score.size - 1, 1, score, on_board(color.caution, bold: true))
 }
 
 // `is_steadying` says that it's too soon after a resume to let go.

@@ -36,7 +36,7 @@ pub type Road {
 }
 
 // What follows a verdict.
-pub type Step = next_leg | rebuild | new_road
+pub type NextStep = next_leg | rebuild | new_road
 
 pub fn Road.new() -> Road { Road {} }
 
@@ -81,7 +81,7 @@ pub fn Road.close_leg(edit self, stars: Stars, seconds: Int) {
   @award = Award { points, bonus, has_spare }
 }
 
-pub fn Road.next_step(self) -> Step {
+pub fn Road.next_step(self) -> NextStep {
   if @award is none {
     if @spares >= rebuild_cost { :rebuild } else { :new_road }
   } else {

@@ -5,9 +5,10 @@ import extra/tui
 import ./app { App }
 import ./cards
 import ./color
-import ./game { Game, tick_time }
+import ./game { tick_time }
 import ./instruments
 import ./report
+import ./road { NextStep }
 import ./scene
 
 const min_columns = 76
@@ -33,7 +34,10 @@ pub fn show(edit app: App, support: ColorSupport, is_behind: Bool) {
 }
 
 fn show_game(app: App, support: ColorSupport) {
-  board(1, (edit frame) => instruments.draw_header(edit frame, app.game))
+  board(instruments.header_rows(app.road), (edit frame) => {
+    instruments.draw_header(edit frame, app.game, app.road)
+  })
+
   ui.canvas((edit frame) => {
     scene.draw(edit frame, app.game, support)
     cards.draw(edit frame, app)
@@ -67,7 +71,7 @@ fn handle_keys(edit app: App) {
   }
 
   if app.mode is not :choosing {
-    if ui.is_pressed(:char('r'), help: "restart") { app.start() }
+    if ui.is_pressed(:char('r'), help: restart_help(app)) { app.restart_at(ui.elapsed()) }
     if ui.is_pressed(:escape, help: "sites") { app.choose(0) }
   }
 }
@@ -82,7 +86,7 @@ fn handle_menu_keys(edit app: App) {
 // every phase, and does what it would have done on the last frame.
 fn handle_game_keys(edit app: App) {
   now = ui.elapsed()
-  (space_help, p_help, enter_help) = key_help(app.game)
+  (space_help, p_help, enter_help) = key_help(app)
   seen = app.game_on_screen(now).phase
   if ui.is_pressed(:char(' '), help: space_help) { app.release_at(now) }
   if ui.is_pressed(:char('p'), help: p_help) and seen is :settling | :swinging {
@@ -93,17 +97,33 @@ fn handle_game_keys(edit app: App) {
     match seen {
       :settling | :swinging => {}
       :driving => app.skip_drive()
-      :over => if app.game.ending() == :closed { app.choose(1) } else { app.start() }
+      :over => app.go_on()
     }
   }
 }
 
 // For Space, p and Enter. Space does nothing once the building stops, so that a late press can't
 // skip the report.
-fn key_help(game: Game) -> (Text, Text, Text) {
-  match game.phase {
+fn key_help(app: App) -> (Text, Text, Text) {
+  match app.game.phase {
     :settling | :swinging => ("fix the segment", "pause", "")
     :driving => ("", "", "skip the drive")
-    :over => ("", "", if game.ending() == :closed { "next site" } else { "try again" })
+    :over => ("", "", verdict_help(app))
   }
+}
+
+fn verdict_help(app: App) -> Text {
+  if app.road is some(road) { return step_help(road.next_step()) }
+  if app.game.ending() == :closed { "next site" } else { "try again" }
+}
+
+fn restart_help(app: App) -> Text {
+  if not app.can_restart(app.game) { return "" }
+  if app.road is some(road) { step_help(road.next_step()) } else { "restart" }
+}
+
+table step_help(step: NextStep) -> Str {
+  :next_leg => "next leg"
+  :rebuild  => "rebuild"
+  :new_road => "new road"
 }

@@ -1,4 +1,5 @@
 // A Session runs the view with no terminal.
+import ./game { Game }
 import ./site { Site }
 import ./survey
 import ./arm
@@ -326,7 +327,7 @@ test "the stars are kept, however soon after the last segment the player leaves"
 
 test "Left goes to the previous site" {
   var player = Player.new()
-  player.press(left)
+  player.press(left + left)
   expect player.screen().contains("5. Thunder Gorge")
 }
 
@@ -345,8 +346,8 @@ test "a window that's too small takes no presses, and the game goes on when it g
   expect player.app.game.bridge == before.bridge and player.app.game.time == before.time + 100ms
 }
 
-// The claims on App cover an attempt until `start` or `choose` ends it. This checks which keys may
-// call those, and that no key but Space lets a segment go.
+// The claims on App cover an attempt until `begin` starts another. This checks which keys may
+// lead to that, and that no key but Space lets a segment go.
 test "only the keys that say so end an attempt or change its bridge" {
   var player = Player.new()
   player.press(" ")
@@ -373,7 +374,7 @@ test "only the keys that say so end an attempt or change its bridge" {
 
 test "the whole screen shows the tolerances of the site that was chosen" {
   var player = Player.new((min_columns, min_rows))
-  player.press(left + " ")
+  player.press(left + left + " ")
   expect player.screen().contains("tolerance ±60") and player.screen().contains("tolerance ±10")
 }
 
@@ -704,4 +705,108 @@ test "any mix of pauses and presses agrees with a game that was never paused" (s
     expect shown.time_left() == model.game.time_left()
     expect (player.app.mode is :paused) == model.is_paused
   }
+}
+
+// The Long Road is played in the smallest window.
+fn Player.on_road() -> Player {
+  var player = Player.new((min_columns, min_rows))
+  player.press(left + " ")
+  player
+}
+
+fn Player.shows(edit self, texts: [Str]) -> Bool {
+  screen = @screen()
+  texts.all(text => screen.contains(text))
+}
+
+fn Player.help(edit self) -> Text {
+  screen = @screen()
+  lines = screen.lines()
+  lines[lines.size - 1].trim()
+}
+
+fn Player.drop_segments(edit self, count: Int) {
+  for _ in 0..count { @place_at(70) }
+}
+
+// Whether this key leaves the game and the screen as they are.
+fn Player.ignores(edit self, key: Str) -> Bool {
+  (screen, time) = (@screen(), @app.game.time)
+  @press(key)
+  @screen() == screen and @app.game.time == time
+}
+
+test "Left from the first site shows the road, and Space starts its first leg" {
+  var player = Player.new((min_columns, min_rows))
+  player.press(left)
+  expect player.shows(["6. The Long Road"])
+  player.press(" ")
+  player.skip_until(now => now.phase is :swinging)
+  expect player.shows(["Miller's Creek", "Leg 1 of 15", "Supply 12 ■■■■■■■■□□□□ 4 spare"])
+  expect player.shows(["tolerance ±150", "tolerance ±20", "▼"]) and player.reading("Score") == 0
+}
+
+test "Enter goes from a closed bridge at the last site to the road's entry" {
+  var player = Player.new()
+  player.press(left + left + " ")
+  player.finish_arms(aims: true)
+  player.press("\r")
+  player.press("\r")
+  expect player.shows(["6. The Long Road"])
+}
+
+test "r rebuilds a leg at any point before it closes, and fallen segments stay lost" {
+  var player = Player.on_road()
+  player.drop_segments(1)
+  player.place_at(0)
+  moment = each("settling", "swinging", "paused", "driving", "missed", "storm")
+  if moment == "swinging" { player.skip_until(now => now.phase is :swinging) }
+  if moment == "paused" { player.press("p") }
+  if moment == "driving" or moment == "missed" { player.finish_arms(aims: false) }
+  if moment == "missed" or moment == "storm" { player.skip_until(now => now.phase is :over) }
+
+  expect player.help().ends_with("r rebuild  escape sites  q quit")
+  player.press("r")
+  expect player.shows(["Leg 1 of 15", "Supply 9 ■■■■■■■■□ 1 spare", "Storm in 1:15"])
+  expect player.help() == "space fix the segment  p pause  escape sites  q quit"
+  expect player.ignores("r")
+}
+
+test "with fewer than 2 spares, r does nothing until the last verdict" {
+  var player = Player.on_road()
+  player.drop_segments(3)
+  player.press("p")
+  expect player.help() == "p resume  escape sites  q quit" and player.ignores("r")
+  player.press("p")
+  player.wait(1s)
+  player.finish_arms(aims: false)
+  expect player.help() == "enter skip the drive  escape sites  q quit" and player.ignores("r")
+  player.press("\r")
+  expect player.help() == "enter new road  r new road  escape sites  q quit"
+  player.press(each("r", "\r"))
+  expect player.shows(["Leg 1 of 15", "Supply 12 ■■■■■■■■□□□□ 4 spare", "Storm in 1:15"])
+}
+
+test "a key that comes with an overdue tick can't dismiss the road's last verdict" {
+  var player = Player.on_road()
+  player.drop_segments(each(3, 5))
+  player.skip_until(now => after_tick(now).phase is :over)
+  player.session.advance(tick_time)
+  keys = each("r", "\r", "p")
+  player.press(keys)
+  if keys == "p" {
+    expect player.ignores("r")
+    player.press("p")
+  }
+
+  expect player.shows(["The gap still needs 8 segments."])
+}
+
+test "Escape abandons the road" {
+  var player = Player.on_road()
+  player.finish_arms(aims: true)
+  player.press(escape)
+  expect player.shows(["6. The Long Road"])
+  player.press(" ")
+  expect player.shows(["Leg 1 of 15", "4 spare"]) and player.reading("Score") == 0
 }
