@@ -3,7 +3,7 @@ import extra/tui { Frame }
 import ./app { App }
 import ./color { Rgb, on_board }
 import ./game { Ending, Game }
-import ./road { Road, legs, rebuild_cost }
+import ./road { Award, Road, legs, rebuild_cost }
 import ./truck { Stars }
 
 type Line { text: Text, ink: Rgb = color.plain }
@@ -13,7 +13,7 @@ pub fn draw(edit frame: Frame, app: App) {
     :choosing => draw_centered(edit frame, briefing(app))
     :paused => draw_centered(edit frame, [Line { text: "Paused. The storm will wait." }])
     :playing => if app.game.ending() is some(ending) {
-      draw_card(edit frame, 0, verdict(app.game, ending))
+      draw_card(edit frame, 0, verdict(app.game, ending) + road_verdict(app))
     }
   }
 }
@@ -108,4 +108,34 @@ fn tip_gaps(game: Game) -> Line {
 
 fn judged(gap: Int, unit: Str, limit: Int) -> Text {
   "{gap.abs()} {unit} (±{limit}){if gap.abs() > limit { " ✗" } else { "" }}"
+}
+
+// What the road adds to a verdict.
+fn road_verdict(app: App) -> List<Line> {
+  road = app.road else return []
+  outcome = if road.award is some(award) { gains(award) } else { cost(road.spares) }
+  if road.next_step() is not :new_road { return [outcome] }
+
+  heading = if road.award is none {
+    Line { text: "THE ROAD ENDS", ink: color.bad }
+  } else {
+    Line { text: "THE ROAD IS OPEN", ink: color.good }
+  }
+
+  total = "{leg_count(road.legs_closed())} closed, for a score of {road.score}."
+  [outcome, heading, Line { text: total }]
+}
+
+fn leg_count(count: Int) -> Text { count.with_noun("leg", "legs") }
+
+fn gains(award: Award) -> Line {
+  spare = if award.has_spare { " and a spare" } else { "" }
+  bonus = if award.bonus > 0 { " ({award.bonus} for spares)" } else { "" }
+  Line { text: "You gain {award.points} points{bonus}{spare}.", ink: color.caution }
+}
+
+fn cost(spares: Int) -> Line {
+  in_hand = if spares > 0 { "{spares}" } else { "none" }
+  text = "A rebuild would cost {rebuild_cost} spares, and you have {in_hand}."
+  Line { text, ink: color.caution }
 }

@@ -1,6 +1,8 @@
 // A Session runs the view with no terminal.
 import ./game { Game }
-import ./site { Site }
+import ./samples { level_creek }
+import ./site { Site, tolerance }
+import ./road { Road }
 import ./survey
 import ./arm
 import ./bridge { Bridge }
@@ -809,4 +811,195 @@ test "Escape abandons the road" {
   expect player.shows(["6. The Long Road"])
   player.press(" ")
   expect player.shows(["Leg 1 of 15", "4 spare"]) and player.reading("Score") == 0
+}
+
+// These play without drawing. They give up if the storm comes.
+fn App.release_when(edit self, is_ready: fn(Game) -> Bool) {
+  while @game.phase is :settling or (@game.phase is :swinging and not is_ready(@game)) { @tick() }
+  @release()
+}
+
+fn App.place_well(edit self, count: Int) {
+  for _ in 0..count {
+    target = survey.best_angle(@game.bridge)
+    @release_when(now => (now.crane.angle - target).abs() <= 2)
+  }
+}
+
+// Searches the crane's passes for a way to fix just these angles, and finish with `seconds` on the
+// clock if that's given. If there's no way, nothing changes.
+fn App.place_exactly(edit self, angles: [arm.Angle], seconds: Int? = none) -> Bool {
+  angle = angles.first() else return seconds is none or @game.seconds_left() == seconds
+  var waiting = copy self
+  while waiting.game.seconds_left() >= (seconds else 1) {
+    if waiting.game.phase is :swinging and waiting.game.crane.angle == angle {
+      var pressed = copy waiting
+      pressed.release()
+      if pressed.place_exactly(angles[1..], seconds) {
+        self = pressed
+        return true
+      }
+    }
+
+    waiting.tick()
+  }
+
+  false
+}
+
+fn App.wait_for_verdict(edit self) {
+  while @game.phase is not :over { @tick() }
+}
+
+fn App.travel_to(edit self, leg: Int) {
+  while @road is some(current) and current.leg < leg {
+    @place_well(@site().span)
+    expect @game.bridge.status() is :closed
+    @wait_for_verdict()
+    @go_on()
+  }
+}
+
+// The crane skips some angles on each pass. So this tries `play` on one road after another, until
+// it finishes its bridge.
+fn Player.after(play: fn(edit App)) -> Player {
+  for seed in 0..300 {
+    var app = App.new(u64(seed))
+    app.choose(-1)
+    app.start()
+    play(edit app)
+    if app.game.bridge.still_needed() == 0 {
+      var player = Player { app, session: ui.Session.new((min_columns, min_rows)) }
+      _ = player.screen()
+      return player
+    }
+  }
+
+  panic("no seed offers those angles")
+}
+
+// The last press has just closed leg 1 for 505 points.
+fn Player.after_first_leg() -> Player {
+  Player.after((edit app) => { _ = app.place_exactly(level_creek, seconds: 41) })
+}
+
+test "a closed leg counts from its closing press, and only Enter on its verdict goes on" {
+  var player = Player.after_first_leg()
+  for phase in [game.Phase.settling, :driving, :over] {
+    player.skip_until(now => now.phase == phase)
+    expect player.shows(["Leg 1 of 15", "Supply 5 □□□□□ 5 spare", "Storm in 0:41"])
+    expect player.reading("Score") == 505 and not player.help().contains(" r ")
+    expect player.ignores("r") and player.ignores(" ")
+  }
+
+  expect player.shows(["THE TIPS MEET!  ★★★", "You gain 505 points and a spare."])
+  expect player.help() == "enter next leg  escape sites  q quit"
+  expect not player.shows(["THE ROAD"])
+  player.press(each("\r", "\r\r"))
+  expect player.shows(["Otter Falls", "Leg 2 of 15", "Supply 16 ", "5 spare"])
+  player.press(escape)
+  player.press(right)
+  expect player.shows(["1. Miller's Creek  ☆☆☆"])
+}
+
+test "two rebuilds use up the spares, and then the storm or a fall ends the road" {
+  var player = Player.after_first_leg()
+  player.skip_until(now => now.phase is :over)
+  player.press("\r")
+  for angle in [0, 0, 70] { player.place_at(angle) }
+  expect player.shows(["Supply 13 ■■■■■■■■■□□□□ 4 spare"])
+  player.press("r")
+  expect player.shows(["Supply 13 ■■■■■■■■■■■□□ 2 spare", "Storm in 1:10"])
+  player.finish_arms(aims: false)
+  player.press("\r")
+  expect player.shows(["THE TIPS MISSED", "A rebuild would cost 2 spares, and you have 2."])
+  expect player.help() == "enter rebuild  r rebuild  escape sites  q quit"
+  expect not player.shows(["THE ROAD"])
+  player.press("\r")
+  expect player.shows(["Supply 11 ■■■■■■■■■■■ 0 spare"]) and player.ignores("r")
+
+  (drops, cause) = each((0, "THE STORM IS HERE"), (1, "TOO FEW SEGMENTS ARE LEFT"))
+  player.drop_segments(drops)
+  player.skip_until(now => now.phase is :over)
+  expect player.shows([cause, "THE ROAD ENDS", "1 leg closed, for a score of 505."])
+  expect player.shows(["A rebuild would cost 2 spares, and you have none.", " 0 spare"])
+}
+
+test "a bridge that's off by 75 mm and 15 mm/m closes on the second lap" {
+  set_time_limit(120s)
+  var before = Road.new()
+  var player = Player.after((edit app) => {
+    app.travel_to(6)
+    before = app.road else panic("it's on the road")
+    _ = app.place_exactly(level_creek[..7] + [arm.Angle(17)], seconds: 30)
+  })
+
+  player.skip_until(now => now.phase is :over)
+  expect player.shows(["THE TIPS MEET!  ★★☆", "75 mm (±112), slope by 15 mm/m (±15) ", " 78%"])
+  expect player.shows(["You gain 350 points. ", " {before.spares} spare"])
+  expect player.reading("Score") == before.score + 350
+}
+
+test "on later laps a miss scores nothing, and has a ✗ by the tolerances of its leg" {
+  set_time_limit(120s)
+  (leg, last, gaps) = each(
+    (11, 17, "75 mm (±75), slope by 15 mm/m (±10) ✗"),
+    (6, 18, "80 mm (±112), slope by 16 mm/m (±15) ✗"),
+    (11, 18, "80 mm (±75) ✗, slope by 16 mm/m (±10) ✗"),
+  )
+
+  var score = 0
+  var player = Player.after((edit app) => {
+    app.travel_to(leg)
+    score = app.road?.score else panic("it's on the road")
+    _ = app.place_exactly(level_creek[..7] + [arm.Angle(last)])
+  })
+
+  player.skip_until(now => now.phase is :over)
+  expect player.shows(["THE TIPS MISSED", gaps]) and player.reading("Score") == score
+}
+
+test "every leg shows its own tolerances, and only the first two have the mark" {
+  var player = Player.on_road()
+  for leg in 1..=15 {
+    player.app.travel_to(leg)
+    player.skip_until(now => now.phase is :swinging)
+    (site, percent) = (Site.all[(leg - 1) % 5], [100, 75, 50][(leg - 1) / 5])
+    screen = player.screen()
+    gauges = screen.lines()[min_rows - 3..]
+    expect gauges[0].ends_with("±{tolerance(site).height * percent / 100}")
+    expect gauges[1].ends_with("±{tolerance(site).slope * percent / 100}")
+    expect screen.contains("▼") == (leg <= 2) and player.shows([site.title, "Leg {leg} of 15"])
+  }
+}
+
+test "closing leg 15 opens the road, and scores the spares in hand" {
+  set_time_limit(120s)
+  (drops, supply, gains) = each(
+    (0, "Supply 20 ■■■■■■■■■■■■■■□□□□□□ 6 spare", "1000 points (600 for spares)."),
+    (3, "Supply 18 ■■■■■■■■■■■■■■□□□□ 4 spare", "900 points (500 for spares) and a spare."),
+  )
+
+  var start = Player.on_road()
+  var player = Player.after((edit app) => {
+    app.travel_to(14)
+    for _ in 0..drops { app.release_when(now => now.crane.angle.abs() > 65) }
+    app.travel_to(15)
+    start.app = app
+    app.place_well(13)
+    target = survey.best_angle(app.game.bridge)
+    app.release_when(now => (now.crane.angle - target).abs() <= 2 and now.seconds_left() == 20)
+  })
+
+  expect start.shows(["Thunder Gorge", supply, "Storm in 0:55", "±30", "±5"])
+  score = (start.reading("Score") else panic("no score is shown"))
+    + if drops == 0 { 1000 } else { 900 }
+  expect player.reading("Score") == score and player.ignores("r")
+  player.skip_until(now => now.phase is :driving)
+  expect player.ignores("r")
+  player.press("\r")
+  expect player.shows([gains, "THE ROAD IS OPEN", "15 legs closed, for a score of {score}."])
+  expect player.shows(["████▙▖"])  // The tallest verdict leaves the truck in sight.
+  player.press(each("r", "\r"))
+  expect player.shows(["Leg 1 of 15", "Supply 12 "]) and player.reading("Score") == 0
 }
