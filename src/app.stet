@@ -1,8 +1,9 @@
-// What surrounds a game: choosing a site or the road, pausing, and the best result at each site.
+// What surrounds a game: choosing a site or the road, pausing, and the records.
 import random
 import ./bridge { builds_on, is_unstarted }
 import ./game { Game, is_press_outcome }
-import ./road { Road }
+import ./records { Records, no_records }
+import ./road { Road, Score }
 import ./site { Site }
 import ./truck { Stars }
 
@@ -22,7 +23,8 @@ pub type App {
   pub readonly game: Game,
   pub readonly road: Road? = none,
   pub readonly mode: Mode = :choosing,
-  best: Map<Site, Stars> = Map(),
+  pub readonly records: Records = no_records,
+  score_to_beat: Score = 0,  // The best score from before this road.
   seeds: random.Rng,
   last_tick: Tick? = none,       // It's forgotten once anything else changes the game.
   resumed_at: Duration? = none,  // The game's own time at this attempt's last resume.
@@ -59,9 +61,9 @@ pub type App {
 
   // A bridge's stars have been counted already, so a press that's ignored loses none.
   claim if @road is none {
-    truck.stars(@game.bridge) <= (@best.get(@game.bridge.site) else 0)
+    truck.stars(@game.bridge) <= @records.stars_at(@game.bridge.site)
   }
-  claim every method except [release, release_at] { identical(@best, old @best) }
+  claim every method except [release, release_at] { @records == old @records }
 
 // Whether a press counts, when the screen shows `seen`.
 spec fn takes_press(app: App, seen: Game) -> Bool {
@@ -88,7 +90,9 @@ pub fn App.new(seed: u64) -> App {
 
 pub fn App.site(self) -> Site { @game.bridge.site }
 
-pub fn App.best_stars(self, site: Site) -> Stars { @best.get(site) else 0 }
+pub fn App.best_stars(self, site: Site) -> Stars { @records.stars_at(site) }
+
+pub fn App.is_new_record(self) -> Bool { @road is some(road) and road.score > @score_to_beat }
 
 // The game as it was drawn last, for a key that's delivered at `now`.
 pub fn App.game_on_screen(self, now: Duration) -> read Game {
@@ -120,6 +124,7 @@ fn App.begin(edit self, course: Course, mode: Mode) {
     :road(road) => (@game, @road) = (Game.on_terms(road.site(), road.terms(), seed), road)
   }
 
+  if @road == Road.new() { @score_to_beat = @records.score }
   @mode = mode
   @last_tick = none
   @resumed_at = none
@@ -185,7 +190,6 @@ pub fn App.release(edit self) {
 
   if @mode is not :playing or @is_steadying(@game) or @game.phase is not :swinging { return }
 
-  (site, best) = (@site(), @best_stars(@site()))
   @game.release()
   @last_tick = none
 
@@ -194,8 +198,9 @@ pub fn App.release(edit self) {
   if edit @road is some(road) {
     if @game.last_release is some(:fell(_, _)) { road.lose_spare() }
     if earned > 0 { road.close_leg(earned, @game.seconds_left()) }
-  } else if earned > best {
-    @best[site] = earned
+    @records.raise_road(road.score, road.legs_closed())
+  } else {
+    @records.raise_stars(@game.bridge.site, earned)
   }
 }
 

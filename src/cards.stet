@@ -74,6 +74,10 @@ fn road_briefing(app: App, road: Road) -> List<Line> {
     Line { text: "You start with {road.spares} spares, and a rebuild costs {rebuild_cost}." },
     Line { text: "" },
     entry(app, "The Long Road"),
+    Line {
+      text: "Best score {app.records.score}. Most closed on one road: {leg_count(app.records.legs)}.",
+      ink: color.muted,
+    },
   ]
 }
 
@@ -123,7 +127,7 @@ fn road_verdict(app: App) -> List<Line> {
   }
 
   total = "{leg_count(road.legs_closed())} closed, for a score of {road.score}."
-  [outcome, heading, Line { text: total }]
+  [outcome, heading, Line { text: if app.is_new_record() { "{total} New record!" } else { total } }]
 }
 
 fn leg_count(count: Int) -> Text { count.with_noun("leg", "legs") }

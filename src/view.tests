@@ -921,7 +921,7 @@ test "two rebuilds use up the spares, and then the storm or a fall ends the road
   (drops, cause) = each((0, "THE STORM IS HERE"), (1, "TOO FEW SEGMENTS ARE LEFT"))
   player.drop_segments(drops)
   player.skip_until(now => now.phase is :over)
-  expect player.shows([cause, "THE ROAD ENDS", "1 leg closed, for a score of 505."])
+  expect player.shows([cause, "THE ROAD ENDS", "1 leg closed, for a score of 505. New record!"])
   expect player.shows(["A rebuild would cost 2 spares, and you have none.", " 0 spare"])
 }
 
@@ -998,8 +998,56 @@ test "closing leg 15 opens the road, and scores the spares in hand" {
   player.skip_until(now => now.phase is :driving)
   expect player.ignores("r")
   player.press("\r")
-  expect player.shows([gains, "THE ROAD IS OPEN", "15 legs closed, for a score of {score}."])
+  expect player.shows([
+    gains,
+    "THE ROAD IS OPEN",
+    "15 legs closed, for a score of {score}. New record!",
+  ])
   expect player.shows(["████▙▖"])  // The tallest verdict leaves the truck in sight.
   player.press(each("r", "\r"))
   expect player.shows(["Leg 1 of 15", "Supply 12 "]) and player.reading("Score") == 0
+}
+
+// Drops segments until too few are left.
+fn Player.give_up(edit self) {
+  while @app.game.bridge.is_building() { @place_at(70) }
+  @skip_until(now => now.phase is :over)
+}
+
+fn Player.close_creek_at(edit self, seconds: Int) {
+  while not @app.place_exactly(level_creek, seconds) {
+    @press(escape)
+    @press(" ")
+  }
+
+  @skip_until(now => now.phase is :over)
+}
+
+test "a second road is a new record only if it beats the first, however that one was left" {
+  var player = Player.after_first_leg()
+  if each(true, false) {
+    player.press(escape)
+    expect player.shows(["Best score 505.", "on one road: 1 leg."])
+    player.press(" ")
+  } else {
+    player.skip_until(now => now.phase is :over)
+    player.press("\r")
+    player.give_up()
+    player.press("r")
+  }
+
+  (seconds, score) = each((40, 500), (41, 505), (42, 510))
+  player.close_creek_at(seconds)
+  player.press("\r")
+  player.give_up()
+  expect player.shows(["for a score of {score}."])
+  expect player.shows(["New record!"]) == (score == 510)
+  player.press(escape)
+  expect player.shows(["Best score {max(score, 505)}."])
+}
+
+test "a road that scores nothing is no record" {
+  var player = Player.on_road()
+  player.give_up()
+  expect player.shows(["0 legs closed, for a score of 0."]) and not player.shows(["New record!"])
 }

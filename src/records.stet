@@ -1,0 +1,20 @@
+// The best that the player has done. Each record stands apart from the others.
+import ./road { LegCount, Score }
+import ./site { Site }
+import ./truck { Stars }
+
+// `stars` has each site's, in the order of the list. `score` and `legs` are the road's.
+pub data Records { stars: [Stars; 5], score: Score, legs: LegCount }
+
+pub const no_records = Records { stars: [0; 5], score: 0, legs: 0 }
+
+pub fn Records.stars_at(self, site: Site) -> Stars { @stars[Int(site)] }
+
+pub fn Records.raise_stars(edit self, site: Site, stars: Stars) {
+  if stars > @stars_at(site) { @stars[Int(site)] = stars }
+}
+
+pub fn Records.raise_road(edit self, score: Score, legs: LegCount) {
+  if score > @score { @score = score }
+  if legs > @legs { @legs = legs }
+}
