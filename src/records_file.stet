@@ -1,0 +1,38 @@
+// The file that keeps the records. Any number of copies of the game may share it.
+import io
+import json
+import settings
+import ./records { Records, no_records }
+
+// The screen stands still during a save, so it doesn't wait long for another copy's.
+const time_to_wait = 2s
+
+fn folder() -> Path {
+  settings.path("XDG_STATE_HOME/meet-in-the-middle")
+    else settings.path("HOME/.local/state/meet-in-the-middle")
+    else fail settings.invalid("HOME", "it isn't set")
+}
+
+fn file() -> Path { "{folder()}/records.json" }
+
+pub fn load() -> Records {
+  contents = io.read(file()) catch io.Error { reason: :missing, .. } { return no_records }
+  json.decode_saved<Records>(contents)
+}
+
+// Leaves the better of each record in the file. If the file is damaged or can't be written, this
+// fails and leaves it as it is, even if there's nothing to add.
+pub fn save(mine: Records) {
+  io.make_folders(folder())
+  io.update(file(), wait: time_to_wait, contents => with_records(contents, mine))
+
+  // An update that changes nothing doesn't notice that the file is read-only.
+  _ = io.open_to_write(file(), create: false)
+}
+
+fn with_records(contents: [u8]?, mine: Records) -> List<u8> {
+  saved = contents else return json.encode(mine).into_bytes()
+  theirs = json.decode_saved<Records>(saved)
+  best = theirs.merged(mine)
+  if best == theirs { copy saved } else { json.encode(best).into_bytes() }
+}

@@ -1,0 +1,78 @@
+import system { FakeDisk, FakeEnv }
+
+const path = "/state/meet-in-the-middle/records.json"
+const some_records = Records { stars: [3, 0, 1, 0, 2], score: 505, legs: 1 }
+
+with Fs, Disk, FileInfo, FileControl = FakeDisk.new(),
+  Env = FakeEnv {
+    vars: Map.of_pairs([("XDG_STATE_HOME", "/state"), ("HOME", "/ann")]),
+    arguments: [],
+  }
+
+test "a missing file means no records, and a save makes its folders" {
+  expect load() == no_records
+  save(some_records)
+  expect load() == some_records
+  expect io.read_text(path) == `{"stars":[3,0,1,0,2],"score":505,"legs":1}`
+}
+
+test "the file is in the home folder if XDG_STATE_HOME is unset or empty" {
+  if each(true, false) {
+    Env.vars["XDG_STATE_HOME"] = ""
+  } else {
+    _ = Env.vars.swap_remove("XDG_STATE_HOME")
+  }
+
+  save(some_records)
+  expect io.list_names("/ann/.local/state/meet-in-the-middle") == ["records.json"]
+}
+
+test "the file keeps the better of each record" (first: Records, second: Records) {
+  save(first)
+  save(second)
+  best = load()
+  expect best.score == max(first.score, second.score) and best.legs == max(first.legs, second.legs)
+  for i in 0..5 { expect best.stars[i] == max(first.stars[i], second.stars[i]) }
+}
+
+test "a damaged file is left as it is" {
+  contents = each(
+    "not records",
+    "",
+    "\{}",
+    "null",
+    `{"stars":[3,0,1,0,2],"score":505,"le`,
+    `{"stars":[3,0,1,0,2],"score":505}`,
+    `{"stars":[3,0,1,0],"score":505,"legs":1}`,
+    `{"stars":[3,0,1,0,2,1],"score":505,"legs":1}`,
+    `{"stars":[4,0,1,0,2],"score":505,"legs":1}`,
+    `{"stars":[3,0,1,0,2],"score":-1,"legs":1}`,
+    `{"stars":[3,0,1,0,2],"score":505,"legs":16}`,
+    `{"stars":[3,0,1,0,2],"score":505,"legs":1,"score":2}`,
+    `{"stars":[3,0,1,0,2],"score":505,"legs":1,"fastest":9}`,
+    `{"stars":[3,0,1,0,2],"score":505,"legs":1} and more`,
+  )
+
+  io.make_folders(folder())
+  io.save(path, contents)
+  expect load() fails json.Error { .. }
+  expect save(Records { ..some_records, score: 900 }) fails json.Error { .. }
+  expect io.read_text(path) == contents
+}
+
+test "a power cut during a save leaves the old records or the new ones" {
+  better = Records { ..some_records, score: 900 }
+  save(some_records)
+  Disk.power_loss_after = each(0..12)
+  is_saved = {
+    save(better)
+    true
+  } catch _ {
+    false
+  }
+
+  Disk.restart(each(0..10))
+  expect load() == better or (load() == some_records and not is_saved)
+  save(better)
+  expect load() == better
+}
