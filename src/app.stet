@@ -24,7 +24,9 @@ pub type App {
   pub readonly road: Road? = none,
   pub readonly mode: Mode = :choosing,
   pub readonly records: Records = no_records,
-  score_to_beat: Score = 0,  // The best score from before this road.
+  score_to_beat: Score = 0,               // The best score from before this road.
+  pub readonly is_sync_due: Bool = true,  // The records should be exchanged with their file now.
+  pub readonly is_saving: Bool = true,    // The last exchange worked.
   seeds: random.Rng,
   last_tick: Tick? = none,       // It's forgotten once anything else changes the game.
   resumed_at: Duration? = none,  // The game's own time at this attempt's last resume.
@@ -63,7 +65,7 @@ pub type App {
   claim if @road is none {
     truck.stars(@game.bridge) <= @records.stars_at(@game.bridge.site)
   }
-  claim every method except [release, release_at] { @records == old @records }
+  claim every method except [release, release_at, merge_records] { @records == old @records }
 
 // Whether a press counts, when the screen shows `seen`.
 spec fn takes_press(app: App, seen: Game) -> Bool {
@@ -93,6 +95,14 @@ pub fn App.site(self) -> Site { @game.bridge.site }
 pub fn App.best_stars(self, site: Site) -> Stars { @records.stars_at(site) }
 
 pub fn App.is_new_record(self) -> Bool { @road is some(road) and road.score > @score_to_beat }
+
+// Takes in the file's records. A road that's just beginning has to beat those too.
+pub fn App.merge_records(edit self, saved: Records) {
+  @records = @records.merged(saved)
+  if @road == Road.new() { @score_to_beat = @records.score }
+}
+
+pub fn App.end_sync(edit self, is_saving: Bool) { (@is_sync_due, @is_saving) = (false, is_saving) }
 
 // The game as it was drawn last, for a key that's delivered at `now`.
 pub fn App.game_on_screen(self, now: Duration) -> read Game {
@@ -124,7 +134,11 @@ fn App.begin(edit self, course: Course, mode: Mode) {
     :road(road) => (@game, @road) = (Game.on_terms(road.site(), road.terms(), seed), road)
   }
 
-  if @road == Road.new() { @score_to_beat = @records.score }
+  // Another copy may have set a record, which the list should show and a new road should beat.
+  is_new_road = mode is :playing and @road == Road.new()
+  if is_new_road { @score_to_beat = @records.score }
+  if is_new_road or (mode is :choosing and @mode is not :choosing) { @is_sync_due = true }
+
   @mode = mode
   @last_tick = none
   @resumed_at = none
@@ -194,7 +208,7 @@ pub fn App.release(edit self) {
   @last_tick = none
 
   // The stars count as soon as the tips meet, even if the player doesn't wait for the truck.
-  earned = truck.stars(@game.bridge)
+  (earned, records_before) = (truck.stars(@game.bridge), @records)
   if edit @road is some(road) {
     if @game.last_release is some(:fell(_, _)) { road.lose_spare() }
     if earned > 0 { road.close_leg(earned, @game.seconds_left()) }
@@ -202,6 +216,8 @@ pub fn App.release(edit self) {
   } else {
     @records.raise_stars(@game.bridge.site, earned)
   }
+
+  if @records != records_before { @is_sync_due = true }
 }
 
 // A key that comes while the terminal is behind is delivered at the same instant as the overdue

@@ -44,7 +44,9 @@ fn briefing(app: App) -> List<Line> {
     Line { text: "" },
   ]
 
-  heading + if app.road is some(road) { road_briefing(app, road) } else { site_briefing(app) }
+  body = if app.road is some(road) { road_briefing(app, road) } else { site_briefing(app) }
+  if app.is_saving { return heading + body }
+  heading + body + [Line { text: "Records aren't being saved.", ink: color.bad }]
 }
 
 fn site_briefing(app: App) -> List<Line> {

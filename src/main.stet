@@ -8,6 +8,7 @@ import terminal
 import extra/term_ui as ui
 import ./app { App }
 import ./output { Output, Progress, WatchedScreen }
+import ./records_file
 import ./view
 
 // Build a bridge from both banks of a gorge, and make its halves meet before the storm.
@@ -16,17 +17,34 @@ data Options is cli.Cli {}
 // How long the program has to finish after a signal such as SIGTERM.
 const time_to_stop = 5s
 
+// Exchanges records with their file. A signal doesn't cut that short, and the game plays on if it
+// fails.
+fn sync_records(edit app: App) {
+  as_cleanup(() => {
+    app.merge_records(records_file.load())
+    records_file.save(app.records)
+  }) catch _ {
+    return app.end_sync(is_saving: false)
+  }
+
+  app.end_sync(is_saving: true)
+}
+
 // Takes over the terminal, runs the view until it ends, and then puts the terminal back.
 fn run_on_screen(edit app: App) -> ui.Ending {
   support = terminal.palette(:output)
   (ending, received) = terminal.full_screen(time_to_stop, screen => with ScreenIo = screen.io() {
+    sync_records(edit app)
     options = ui.Options { uses_mouse: false, palette: support }
     with Output = Progress {}, ScreenIo = WatchedScreen {} {
       ui.run(edit app, options, (edit draft, edit provider) => with ui.View = edit provider {
         view.show(edit draft, support, is_behind: Output.is_behind(Clock.monotonic()))
+        if draft.is_sync_due { sync_records(edit draft) }
       })
     }
   })
+
+  if not app.is_saving { sync_records(edit app) }
 
   // If a signal stopped the program, it exits by that signal once main has returned.
   if received is some(signal) { Signals.exit_with_signal(signal) }

@@ -1,13 +1,14 @@
 // These tests run the real main on a fake terminal. Time is simulated, so waiting takes no time.
 import sim
 import sockets { FakeSignals }
-import system { FakeEnv, FakeLog, FakeStdin, FakeStdout }
+import system { FakeDisk, FakeEnv, FakeLog, FakeStdin, FakeStdout }
 import tasks
 import unix { FakeTerminal }
 import extra/tui
 import ./screens { number_after }
 
 with Env = FakeEnv.new(),
+  Fs, Disk, FileInfo, FileControl = FakeDisk.new(),
   Log = FakeLog.new(),
   Signals = FakeSignals.new(),
   Stdin = FakeStdin { input: [], stays_open: true },
@@ -175,4 +176,10 @@ test "a suspend or a stall starts no wait for Space" {
 
   // A suspend leaves the full screen too, so this looks at all of the output.
   expect Stdout.out.contains("Fixed.") and not Stdout.out.contains("Steady")
+}
+
+test "with no home folder, the list says that records aren't being saved" {
+  run_as_written()
+  Stdin.after(1s, "q")
+  expect main() == 0 and last_screen().contains("Records aren't being saved.")
 }

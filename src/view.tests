@@ -2,6 +2,7 @@
 import ./game { Game }
 import ./samples { level_creek }
 import ./site { Site, tolerance }
+import ./records { Records, no_records }
 import ./road { Road }
 import ./survey
 import ./arm
@@ -1050,4 +1051,26 @@ test "a road that scores nothing is no record" {
   var player = Player.on_road()
   player.give_up()
   expect player.shows(["0 legs closed, for a score of 0."]) and not player.shows(["New record!"])
+}
+
+test "the list has room for its warning in the smallest window" {
+  var player = Player.new((min_columns, min_rows))
+  player.press(right.repeat(each(0..6)))
+  expect not player.shows(["Records aren't being saved."])
+  player.app.end_sync(is_saving: false)
+  expect player.shows(["╭", "Records aren't being saved.", "╰"])
+}
+
+test "a record that another copy sets counts for the next road, and not for this one" {
+  is_before_road = each(true, false)
+  var player = Player.after((edit app) => {
+    if is_before_road { app.merge_records(Records { ..no_records, score: 900 }) }
+    _ = app.place_exactly(level_creek, seconds: 41)
+  })
+
+  player.app.merge_records(Records { ..no_records, score: 900 })
+  player.skip_until(now => now.phase is :over)
+  player.press("\r")
+  player.give_up()
+  expect player.shows(["New record!"]) == not is_before_road
 }

@@ -1,7 +1,9 @@
 // Types into the built program, PROGRAM, on a terminal of its own, and checks what it draws.
 // It tries Space right after a resume. Then it starts again, and holds Space down for a whole
-// bridge, which droops and misses.
+// bridge, which droops and misses. Last, it finds the saved records in the list, and pays for a
+// rebuild on the road.
 import exec
+import io
 import net
 import settings
 import tasks
@@ -27,12 +29,17 @@ fn main() {
     rows: 24,
     columns: 80,
     input_permit: exec.any_input(),
+    settings: [exec.EnvVar { name: "XDG_STATE_HOME", value: "state" }],
   }
+
+  io.make_folders("state/meet-in-the-middle")
+  io.save("state/meet-in-the-middle/records.json", `{"stars":[2,0,0,0,0],"score":505,"legs":1}`)
 
   :started(child) = exec.start(program, options) else panic("it didn't start")
   terminal = Exec.stream(child, :input) else panic("it has no terminal")
   var screen = tui.Pane.new(80, 24, 0)
-  wait_for(terminal, edit screen, "Miller's Creek")
+  wait_for(terminal, edit screen, "1. Miller's Creek  ★★☆")
+  if screen.frame(0).text().contains("aren't being saved") { panic("it can't save its records") }
   terminal.add(" ".bytes)
   wait_for(terminal, edit screen, "fix the segment")
 
@@ -48,6 +55,12 @@ fn main() {
   wait_for(terminal, edit screen, "Truck:", held_keys: " ")
   wait_for(terminal, edit screen, "THE TIPS MISSED")
   wait_for(terminal, edit screen, "I'm across")
+  terminal.add("\x1b".bytes)
+  wait_for(terminal, edit screen, "1. Miller's Creek  ★★☆")
+  terminal.add("\x1b[D".bytes)
+  wait_for(terminal, edit screen, "Best score 505.")
+  terminal.add(" r".bytes)
+  wait_for(terminal, edit screen, "Supply 10 ")
   terminal.add("q".bytes)
 
   // Read to the end, since it can't end while the terminal's buffer is full.
