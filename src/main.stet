@@ -51,7 +51,7 @@ fn run_on_screen(edit app: App) -> ui.Ending {
   ending
 }
 
-fn main() -> u8 {
+pub fn main() -> u8 {
   _ = cli.read<Options>("meet-in-the-middle") catch e { return cli.report(e) }
   var app = App.new(u64(Random.below(Int.max_value())))
   ending = run_on_screen(edit app) catch e {
