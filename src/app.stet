@@ -2,9 +2,11 @@
 import random
 import ./bridge { builds_on, is_unstarted }
 import ./game { Game, is_press_outcome }
-import ./records { Records, no_records }
-import ./road { Road, Score }
-import ./site { Site }
+import ./records { Records, covers, no_records }
+import ./road {
+  Road, Score, gives_nothing_free, is_built_on, is_last_attempt, is_new, is_scored, is_step,
+}
+import ./site { Site, weather }
 import ./truck { Stars }
 
 // How much has to be played after a resume before Space works, so that a pause can't do the aiming.
@@ -32,6 +34,7 @@ pub type App {
   resumed_at: Duration? = none,  // The game's own time at this attempt's last resume.
 }
   claim if @last_tick is some(tick) { tick.before.bridge == @game.bridge }
+  claim if @last_tick is some(tick) and tick.before.phase is :over { @game.phase is :over }
 
   // An attempt lasts until `begin` starts another. It keeps its joints, only a press changes its
   // bridge, and nothing at all happens to it during a pause.
@@ -61,11 +64,40 @@ pub type App {
     }
   }
 
+  // A site by itself is played on its own terms.
+  claim if @road is none { @game.bridge.terms == @game.bridge.site.terms() }
+
   // A bridge's stars have been counted already, so a press that's ignored loses none.
   claim if @road is none {
     truck.stars(@game.bridge) <= @records.stars_at(@game.bridge.site)
   }
   claim every method except [release, release_at, merge_records] { @records == old @records }
+
+  // The road accounts for its bridge, whose leg has been scored exactly if it's closed.
+  claim if @road is some(road) {
+    is_built_on(@game.bridge, road)
+      and (road.award is not none) == (@game.bridge.status() is :closed)
+  }
+  claim every method except [begin, start, choose, restart_at, go_on, release, release_at] {
+    @road == old @road
+  }
+
+  // Until a road is left or has had its last verdict, nothing gets a spare back, skips a leg or
+  // scores a bridge twice.
+  claim every method except [begin, start, choose] {
+    if old @road is some(before) and not (is_last_attempt(before) and old @game.phase is :over) {
+      @road is some(after) and gives_nothing_free(before, after)
+    }
+  }
+
+  // No record is ever lowered, and a press that raises one asks for it to be saved.
+  claim if @road is some(road) {
+    road.score <= @records.score and road.legs_closed() <= @records.legs
+  }
+  claim every method { covers(@records, old @records) }
+  claim every method except [merge_records, end_sync] {
+    if old @is_sync_due or @records != old @records { @is_sync_due }
+  }
 
 // Whether a press counts, when the screen shows `seen`.
 spec fn takes_press(app: App, seen: Game) -> Bool {
@@ -83,6 +115,32 @@ spec fn keeps_best(before: App, after: App, earned: Int) -> Bool {
         before.best_stars(site)
       }
   }
+}
+
+// Whether a press left the road and its records as they should be. The bridge that it left has
+// `stars`, and the storm's clock had `time_left`.
+spec fn keeps_road(before: App, after: App, stars: Int, time_left: Duration) -> Bool {
+  (had, has) = (before.records, after.records)
+  was = before.road
+    else return after.road is none and has.score == had.score and has.legs == had.legs
+  now = after.road else return false
+  if stars > 0 and was.award is none {
+    is_scored(was, now, stars, (time_left.ms() + 999) / 1000)
+      and has.score == max(had.score, now.score)
+      and has.legs == max(had.legs, now.leg)
+  } else {
+    now.spares == was.spares - (after.game.bridge.lost - before.game.bridge.lost)
+      and (now.leg, now.score, now.award) == (was.leg, was.score, was.award)
+      and has == had
+  }
+}
+
+// Whether `app` is at the very start of an attempt.
+spec fn has_just_begun(app: App) -> Bool {
+  (bridge, time_left) = (app.game.bridge, app.game.time_left())
+  app.mode is :playing
+    and is_unstarted(bridge, bridge.site, bridge.terms)
+    and time_left == weather(bridge.site).storm
 }
 
 pub fn App.new(seed: u64) -> App {
@@ -128,6 +186,10 @@ fn course_at(place: Int) -> Course {
 }
 
 fn App.begin(edit self, course: Course, mode: Mode) {
+  proved require if course is :road(road) {
+    road.award is none and road.score <= @records.score and road.legs_closed() <= @records.legs
+  }
+
   seed = @seeds.next()
   match course {
     :site(site) => (@game, @road) = (Game.new(site, seed), none)
@@ -153,7 +215,8 @@ pub fn App.start(edit self) {
     is_unstarted(@game.bridge, (old self).site(), (old self).site().terms())
   }
 
-  claim @mode is :playing and @resumed_at is none
+  claim if old @road is none { @road is none } else { @road is some(road) and is_new(road) }
+  claim has_just_begun(self) and @resumed_at is none
 
   @begin(course_at(@place()), :playing)
 }
@@ -171,12 +234,32 @@ pub fn App.can_restart(self, seen: Game) -> Bool {
 
 // Restarts a site. On the road it pays for a rebuild, or starts a new road from the last verdict.
 pub fn App.restart_at(edit self, now: Duration) {
+  spec is_on_verdict = old @mode is :playing and (old self).game_on_screen(now).phase is :over
+  claim if old @mode is :choosing {
+    identical(self, old self)
+  } else if old @road is some(before) {
+    if (before.award is none and before.spares >= 2)
+        or (is_last_attempt(before) and is_on_verdict) {
+      @road is some(after) and is_step(before, after) and has_just_begun(self)
+    } else {
+      identical(self, old self)
+    }
+  } else {
+    @road is none and @site() == (old self).site() and has_just_begun(self)
+  }
+
   if not @can_restart(@game_on_screen(now)) { return }
   if @road is some(road) { @begin(:road(road.after_step()), :playing) } else { @start() }
 }
 
 // Moves on from a verdict.
 pub fn App.go_on(edit self) {
+  claim if old @mode is not :playing or old @game.phase is not :over {
+    identical(self, old self)
+  } else if old @road is some(before) {
+    @road is some(after) and is_step(before, after) and has_just_begun(self)
+  }
+
   if @mode is not :playing or @game.phase is not :over { return }
   if @road is some(road) { return @begin(:road(road.after_step()), :playing) }
   if @game.ending() == :closed { @choose(1) } else { @start() }
@@ -201,6 +284,7 @@ pub fn App.release(edit self) {
   }
 
   claim keeps_best(old self, self, truck.stars(@game.bridge))
+  claim keeps_road(old self, self, truck.stars(@game.bridge), (old @game).time_left())
 
   if @mode is not :playing or @is_steadying(@game) or @game.phase is not :swinging { return }
 
@@ -230,6 +314,12 @@ pub fn App.release_at(edit self, now: Duration) {
   }
 
   claim keeps_best(old self, self, truck.stars(@game.bridge))
+  claim keeps_road(
+    old self,
+    self,
+    truck.stars(@game.bridge),
+    (old self).game_on_screen(now).time_left(),
+  )
 
   if @is_steadying(@game_on_screen(now)) { return }
   if @mode is :playing and @last_tick is some(tick) and tick.time == now {

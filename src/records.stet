@@ -11,6 +11,13 @@ pub Records is Json { is_saved = true }
 
 pub const no_records = Records { stars: [0; 5], score: 0, legs: 0 }
 
+// Whether no record of `other` is better.
+pub spec fn covers(records: Records, other: Records) -> Bool {
+  records.score >= other.score
+    and records.legs >= other.legs
+    and every i in 0..5 { records.stars[i] >= other.stars[i] }
+}
+
 pub fn Records.stars_at(self, site: Site) -> Stars { @stars[Int(site)] }
 
 pub fn Records.raise_stars(edit self, site: Site, stars: Stars) {
@@ -24,6 +31,9 @@ pub fn Records.raise_road(edit self, score: Score, legs: LegCount) {
 
 // The better of each record.
 pub fn Records.merged(self, other: Records) -> Records {
+  claim result.score == max(@score, other.score) and result.legs == max(@legs, other.legs)
+  claim every i in 0..5 { result.stars[i] == max(@stars[i], other.stars[i]) }
+
   var best = self
   for site in Site.all { best.raise_stars(site, other.stars_at(site)) }
   best.raise_road(other.score, other.legs)

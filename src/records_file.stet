@@ -2,7 +2,7 @@
 import io
 import json
 import settings
-import ./records { Records, no_records }
+import ./records { Records, covers, no_records }
 
 // The screen stands still during a save, so it doesn't wait long for another copy's.
 const time_to_wait = 2s
@@ -24,15 +24,22 @@ pub fn load() -> Records {
 // fails and leaves it as it is, even if there's nothing to add.
 pub fn save(mine: Records) {
   io.make_folders(folder())
-  io.update(file(), wait: time_to_wait, contents => with_records(contents, mine))
+  io.update(file(), wait: time_to_wait, contents => with_records(contents, mine).into_bytes())
 
   // An update that changes nothing doesn't notice that the file is read-only.
   _ = io.open_to_write(file(), create: false)
 }
 
-fn with_records(contents: [u8]?, mine: Records) -> List<u8> {
-  saved = contents else return json.encode(mine).into_bytes()
-  theirs = json.decode_saved<Records>(saved)
-  best = theirs.merged(mine)
-  if best == theirs { copy saved } else { json.encode(best).into_bytes() }
+fn with_records(contents: [u8]?, mine: Records) -> Text {
+  // What's written reads back, and lowers nothing.
+  claim if succeeds {
+    any written: Records {
+      json.spells(result, written)
+        and covers(written, mine)
+        and if contents is some(saved) { covers(written, json.decode_saved<Records>(saved)) }
+    }
+  }
+
+  best = if contents is some(saved) { json.decode_saved<Records>(saved).merged(mine) } else { mine }
+  json.encode(best)
 }
