@@ -1,4 +1,5 @@
 // The file that keeps the records. Any number of copies of the game may share it.
+import file_details
 import io
 import json
 import settings
@@ -16,8 +17,12 @@ fn folder() -> Path {
 fn file() -> Path { "{folder()}/records.json" }
 
 pub fn load() -> Records {
-  contents = io.read(file()) catch io.Error { reason: :missing, .. } { return no_records }
-  json.decode_saved<Records>(contents)
+  // `io.read` would wait for ever if a pipe were in the file's place.
+  opened = file_details.open_regular_file(file()) catch io.Error { reason: :missing, .. } {
+    return no_records
+  }
+
+  json.decode_saved<Records>(opened.read_all())
 }
 
 // Leaves the better of each record in the file. If the file is damaged or can't be written, this

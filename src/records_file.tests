@@ -76,3 +76,20 @@ test "a power cut during a save leaves the old records or the new ones" {
   save(better)
   expect load() == better
 }
+
+test "a pipe in the file's place is refused, and not waited for" {
+  io.make_folders(folder())
+  file_details.make_pipe(path, 0o600)
+  expect load() fails io.Error { reason: :not_file, .. }
+}
+
+test "a read-only file is loaded, and a save fails even with nothing to add" {
+  save(some_records)
+  file_details.chmod(path, 0o444)
+  expect save(each(some_records, Records { ..some_records, score: 900 })) fails io.Error {
+    reason: :denied,
+    ..,
+  }
+
+  expect load() == some_records
+}
