@@ -1074,3 +1074,89 @@ test "a record that another copy sets counts for the next road, and not for this
   player.give_up()
   expect player.shows(["New record!"]) == not is_before_road
 }
+
+// The road's rules in the ticket's words. `fallen` counts over the whole road.
+type Ledger {
+  leg: Int = 1,
+  score: Int = 0,
+  earned: Int = 0,
+  fallen: Int = 0,
+  rebuilds: Int = 0,
+  is_closed: Bool = false,
+}
+
+fn Ledger.spares(self) -> Int { 4 + @earned - @fallen - 2 * @rebuilds }
+
+fn Ledger.ends_here(self) -> Bool {
+  if @is_closed { @leg == 15 } else { @spares() < 2 }
+}
+
+fn Ledger.count_work(edit self, before: Bridge, after: Bridge, seconds: Int) {
+  @fallen += after.lost - before.lost
+  if @is_closed or after.status() is not :closed { return }
+  @is_closed = true
+  @score += 100 * truck.stars(after) + 5 * seconds
+  if truck.stars(after) == 3 and @spares() < 6 { @earned += 1 }
+  if @leg == 15 { @score += 100 * @spares() }
+}
+
+fn Ledger.press(edit self, key: Str, is_on_verdict: Bool) {
+  if not (key == "r" or (key == "\r" and is_on_verdict)) { return }
+  if @ends_here() {
+    if is_on_verdict { self = Ledger {} }
+  } else if not @is_closed {
+    @rebuilds += 1
+  } else if key == "\r" {
+    (@leg, @is_closed) = (@leg + 1, false)
+  }
+}
+
+// What's done on a leg before a key is pressed.
+type Work = nothing | fall | aim | droop | wait | aim_and_wait
+type RoadKey = space | enter | r | p | left | right
+
+table road_key(key: RoadKey) -> Str {
+  :space => " "
+  :enter => "\r"
+  :r     => "r"
+  :p     => "p"
+  :left  => left
+  :right => right
+}
+
+fn App.work(edit self, work: Work) {
+  if work is :fall { @release_when(now => now.crane.angle.abs() > 65) }
+  while work is :aim | :droop | :aim_and_wait
+      and @game.bridge.is_building()
+      and @game.phase is not :over {
+    if work is :droop { @release_when(_ => true) } else { @place_well(1) }
+  }
+
+  if work is :wait | :aim_and_wait { @wait_for_verdict() }
+}
+
+test "whatever is pressed on the road, the header agrees with a ledger" (
+  seed: u64,
+  steps: [(Work, RoadKey); 12],
+) {
+  set_time_limit(120s)
+  var player = Player { app: App.new(seed), session: ui.Session.new((min_columns, min_rows)) }
+  var ledger = Ledger {}
+  _ = player.screen()
+  player.press(left + " ")
+  for (work, key) in steps {
+    before = copy player.app.game.bridge
+    if player.app.mode is :playing { player.app.work(work) }
+    is_on_verdict = player.shows(["╭"]) and not player.shows(["Paused"])
+    if key is :space { player.press(" ") }
+    ledger.count_work(before, player.app.game.bridge, player.app.game.seconds_left())
+    expect player.shows(["THE ROAD"]) == (is_on_verdict and ledger.ends_here())
+
+    r_works = if ledger.ends_here() { is_on_verdict } else { not ledger.is_closed }
+    expect player.help().contains("  r ") == r_works
+    if key is not :space { player.press(road_key(key)) }
+    ledger.press(road_key(key), is_on_verdict)
+    expect player.shows(["Leg {ledger.leg} of 15", " {max(ledger.spares(), 0)} spare "])
+    expect player.reading("Score") == ledger.score
+  }
+}
