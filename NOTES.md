@@ -69,7 +69,7 @@
 - r rebuilds a leg that hasn't closed for 2 spares, and so does Enter on its verdict. A rebuild ends
   a pause. With fewer than 2 spares, or once the leg has closed, r does nothing and isn't listed.
 - The road ends when leg 15 closes, or a leg fails with fewer than 2 spares in hand. Enter and r
-  start a new one only once its last verdict has been drawn.
+  start a new one only on its last verdict.
 - Every verdict on the road says what was gained, or what a rebuild would cost.
 - "New record!" goes by the best score when the road began, in this copy or in the file. A tie isn't
   one, and neither is a score of 0.
@@ -83,5 +83,6 @@
 - A file that's damaged, even one that's empty or has a field that the game doesn't know, is left
   as it is, and so is one that can't be read or written. The game keeps its own records, and the
   list says "Records aren't being saved." So it does if neither XDG_STATE_HOME nor HOME is set.
-- A save that failed is tried again at each of those times, and on quitting. The message goes once
-  one works.
+- The file is made when the game starts, so the list warns at once if it can't be written.
+- A save waits at most 2 s for another copy's. One that failed is tried again whenever the copy picks
+  up records, and on quitting. The message goes once one works.

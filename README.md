@@ -13,7 +13,7 @@ It needs a UTF-8 terminal of at least 76 by 22, and looks best in 24-bit color.
 
 | Key | What it does |
 |-|-|
-| Left, Right | Choose one of five sites |
+| Left, Right | Choose one of five sites, or the Long Road |
 | Space | Start, and then fix the swinging segment |
 | Enter | Skip the truck's drive, and then go on or try again |
 | p, r, Escape, q | Pause, restart, go back to the sites, quit |
@@ -28,10 +28,40 @@ It needs a UTF-8 terminal of at least 76 by 22, and looks best in 24-bit color.
   you: **Space does nothing for the first second after you resume**, while the swing and the storm's
   clock go on. If a segment is swinging, the advice line says "Steady..." until Space works again.
 - A bridge that closes earns a star. It earns two if 60% of the driver's coffee survives the ride,
-  and three for 80%.
+  and three for 80%. If it misses, the verdict has a ✗ after each gap that failed.
+
+## The Long Road
+The sixth entry in the list is a scored run of 15 legs: the five sites in order, three times round.
+The second lap has 75% of each site's tolerances and the third 50%, and neither has the ▼.
+
+- You start with **4 spares** for the whole road. A leg's supply is its span plus your spares, and
+  what's left goes on to the next leg.
+- A closed bridge scores **100 a star, and 5 for each second** on the storm's clock. Three stars also
+  earn a spare, unless you have 6. Closing leg 15 adds 100 for each spare that you then have.
+- Enter on a closed leg's verdict starts the next leg.
+- **A rebuild costs 2 spares**, and gives you a fresh clock. Press Enter after a miss or the storm, or
+  r at any point before the leg closes. You get the old bridge's segments back, but not fallen ones.
+- With fewer than 2 spares, a miss or the storm ends the road. Running out of segments always does.
+  Enter or r then starts a new one. Escape and q abandon a road, and its records stand.
+
+## Records
+The list shows each site's best stars, your best score on the road, and the most legs that you've
+closed on one. Stars won on the road don't count for a site. Each record is saved as you set it, in
+
+    $XDG_STATE_HOME/meet-in-the-middle/records.json
+
+or in `~/.local/state/meet-in-the-middle/records.json` if XDG_STATE_HOME is unset or empty. The game
+makes the file when it starts. Several copies can run at once, and the file keeps the better of each
+record.
+
+**To clear your records,** quit every copy of the game and delete that file.
+
+If the list says "Records aren't being saved.", the file is damaged, or can't be read or written. The
+game leaves it as it is, and keeps your records until you quit. Mend or delete the file, and they're
+saved the next time that you set a record, come back to the list or quit.
 
 ## What's proved
-These hold for every call that returns. An attempt lasts until you restart or leave the site.
+These hold for every call that returns. An attempt lasts until you restart, rebuild, go on or leave.
 
 - During an attempt, a fixed joint never changes, and only a press changes the bridge. Time, wind,
   the truck and a pause never move an arm or take a segment, and a paused game stands still.
@@ -48,8 +78,8 @@ These hold for every call that returns. An attempt lasts until you restart or le
 - An error at one joint changes nothing before it, and grows steadily with the distance beyond it.
 - The banks take turns. Every segment is in the supply, in an arm or in the river. The work is called
   off for lack of segments exactly when more were lost than there were spares.
-- The bridge closes exactly when it's complete and its tips agree in height and slope within the
-  site's tolerance.
+- The bridge closes exactly when it's complete and its tips agree in height and slope within its
+  tolerance, which is the site's or the leg's.
 - The verdict that's chosen says closed, missed or too few segments exactly when that's so. It
   blames the storm exactly when the storm's clock has run out, which can't happen to a finished
   bridge.
@@ -60,16 +90,29 @@ These hold for every call that returns. An attempt lasts until you restart or le
   there. A finished bridge gets its verdict only after the truck has set out, and by then every
   joint counts as crossed, even if the drive was skipped.
 - A bridge earns stars exactly when it closes: two from 60% of the coffee, and three from 80%. A
-  site's best stars are raised by the press that earns them, and are never lost.
+  site's best stars are raised by the press that earns them, and never by one on the road.
+- A road starts on leg 1 with 4 spares and no score, and each leg has the site, the tolerances and
+  the ▼ that are given above. A fall costs one spare and a rebuild two, and nothing else costs any.
+  The press that closes a leg scores it, and earns its spare, exactly as above.
+- Until you leave a road or it has ended, nothing else gives a spare or a point, no leg is skipped,
+  and none is scored twice. A restart rebuilds a leg exactly when it hasn't closed and you have 2
+  spares or more. Otherwise it changes nothing, except on the last verdict.
+- The press that closes a leg raises the best score and the most legs to the road's. No record in
+  the running game is ever lowered, and a press that raises one marks it as due to be saved.
+- The text that's made for the file reads back, with no record lower than the game's or than the
+  one that the file held.
 
 ## Where the proofs stop
 - **At the screen.** No claim covers drawing. Tests read back the angle, the gaps, the tolerances,
-  the needles, the ▼, the arms, the dots, the truck's log and the verdict, at every site. They also
-  check that "Steady..." shows just while a swinging segment has to wait.
+  the needles, the ▼, the arms, the dots, the truck's log and the verdict, at every site, and the
+  road's leg, score, spares and verdicts, "New record!" and the key help. They also check that
+  "Steady..." shows just while a swinging segment has to wait.
 - **At the keys and the timer.** Which key pauses, restarts, leaves or lets go is only tested. So is
   that ticks arrive, that they wait for a stalled terminal, that a suspend, a small window or a
   stall doesn't count as a pause, and that a press which comes with an overdue tick is delivered at
   the same instant. Nothing covers frames that were sent and not yet shown.
+- **At the file.** That a save is made when it's due, that a damaged file is left alone, and that
+  nothing is lost to a kill, a power cut, a failing disk or another copy are only tested.
 - **At the figures.** The claims take each site's tolerance, supply and storm time from
   src/site.stet, and the bolts' reach and a segment's length from src/arm.stet. Tests check those.
   How much coffee a bump spills is only tested, though it's proved that the cup stays full only on a
@@ -85,6 +128,7 @@ That nothing panics isn't proved. Indexes, arithmetic, the range of the crane's 
 plain `require` are checked at run time.
 
 ## The code
-The rules are in src/: `arm`, `bridge`, `site`, `survey`, `truck`, `crane`, `game` and `app`, none of
-which knows about the screen. `view` has the layout and the keys, `output` tells it when the terminal
-is behind, and the other modules draw.
+The rules are in src/: `arm`, `bridge`, `site`, `survey`, `truck`, `crane`, `game`, `road`, `records`
+and `app`, none of which knows about the screen. `records_file` reads and writes the records when
+`main` asks. `view` has the layout and the keys, `output` tells it when the terminal is behind, and
+the other modules draw.
