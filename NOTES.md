@@ -1,10 +1,8 @@
 # Notes
 
 ## Open questions
-- Should legs 3 to 5 of the road have the ▼? "Only the first lap has the ▼", and otherwise a leg
-  plays as its site does. So it's on legs 1 and 2 alone, whose sites have one.
-- Where should Enter go from a closed bridge at Thunder Gorge? It goes to the next entry in the
-  list, which is now the Long Road. It used to wrap round to Miller's Creek.
+- Should Space wait a second after "Abandon the road?" is taken away, as it does after p? The road
+  "resumes", so rule 8 is taken to apply. Otherwise Escape, n and Space would fix a frozen angle.
 
 ## Rules that must always hold
 1. Once I've fixed a segment, its joint never changes.
@@ -23,6 +21,9 @@
 10. While a road goes on, my spares are 4, plus those earned, less those that fell or paid for
     rebuilds. No key gets one back, skips a leg or scores a bridge twice.
 11. A saved record is never lost or lowered, even if the game is killed while saving.
+12. While "Abandon the road?" is up, nothing moves: not the swing, the arms, the truck or the storm's
+    clock.
+13. Being asked never changes my leg, my score, my spares or my bridge.
 
 ## Other rules that a player would notice
 - A segment is 5 m long. A joint that carries n segments sags by the site's flex times n², in mm/m.
@@ -36,9 +37,9 @@
 - The truck's readings are positive in a dip, and negative on a crest.
 - Space does nothing while an arm settles, during the drive, or on the verdict. Nor does p, once
   the truck has set out or the verdict is up.
-- For the first second of play after p resumes a game, Space does nothing, and isn't remembered for
-  later. That's ordinary play in every other way, even if the storm arrives, and it's the same if
-  the pause came while an arm was settling.
+- For the first second of play after a game resumes, from a pause or from "Abandon the road?", Space
+  does nothing, and isn't remembered for later. That's ordinary play in every other way, even if the
+  storm arrives, and it's the same if the game stopped while an arm was settling.
 - That second is counted in the game's own time, so it stands still whenever the game waits. Each
   resume starts a whole one afresh. A restart, a suspend, a window that's too small and a stalled
   terminal start none.
@@ -74,7 +75,19 @@
 - "New record!" goes by the best score when the road began, in this copy or in the file. A tie isn't
   one, and neither is a score of 0.
 - The leg, the score and the spares are always in sight. The first two take a row from the picture.
-- Escape goes back to the road's entry in the list. Stars won on the road aren't a site's own.
+- Leaving a road by Escape shows its entry in the list, and so does Enter after closing Thunder Gorge
+  by itself. Stars won on the road aren't a site's own.
+- The ▼ is on legs 1 and 2 alone.
+
+### Abandoning a road
+- From the press that closes leg 1 until the road's last verdict is up, Escape and q ask "Abandon the
+  road? You can't come back to it." Anywhere else they act at once, and so does q while the window is
+  too small, even if the question is open. Ctrl-C and signals never ask.
+- The card takes the place of any other, and leaves the header and the gauges or the log in sight.
+- y goes to the list after Escape, and quits after q. n or Escape goes back to the play, the pause or
+  the verdict that was there. No other key works or is listed. Without the card, y and n do nothing.
+- The question stops the game on the last frame that was drawn. So it's asked even if an overdue
+  frame would have brought the last verdict.
 
 ### Records
 - The best stars, the best score and the most legs are each kept apart, and saved at the press that
