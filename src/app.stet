@@ -1,4 +1,4 @@
-// What surrounds a game: choosing a site or the road, pausing, and the records.
+// What surrounds a game: choosing a site or the road, pausing, leaving, and the records.
 import random
 import ./bridge { builds_on, is_unstarted }
 import ./game { Game, is_press_outcome }
@@ -12,7 +12,11 @@ import ./truck { Stars }
 // How much has to be played after a resume before Space works, so that a pause can't do the aiming.
 const steadying_time = 1s
 
-pub type Mode = choosing | playing | paused
+// Where the player wants to go from a game.
+pub type Exit = list | quit
+
+// `asking` waits to hear whether to abandon the road.
+pub type Mode = choosing | playing | paused | asking(Exit, was_paused: Bool)
 
 // When a tick ran, by the screen's clock, and the game as it was until then.
 type Tick { time: Duration, before: Game }
@@ -37,7 +41,7 @@ pub type App {
   claim if @last_tick is some(tick) and tick.before.phase is :over { @game.phase is :over }
 
   // An attempt lasts until `begin` starts another. It keeps its joints, only a press changes its
-  // bridge, and nothing at all happens to it during a pause.
+  // bridge, and nothing at all happens to it during a pause or a question.
   claim every method except [begin, start, choose, restart_at, go_on] {
     builds_on((old self).game.bridge, @game.bridge)
   }
@@ -48,11 +52,11 @@ pub type App {
     if old @mode is not :playing { identical(@game, old @game) }
   }
 
-  // Whatever ends a pause is noted as a resume, and nothing else is. No segment is let go until a
-  // full second has been played since.
+  // Whatever sets a stopped game going is noted as a resume, and nothing else is. No segment is let
+  // go until a full second has been played since.
   claim if @last_tick is some(tick) { tick.before.time <= @game.time }
   claim every method except [begin, start, choose, restart_at, go_on] {
-    if old @mode is :paused and @mode is not :paused {
+    if is_stopped(old @mode) and not is_stopped(@mode) {
       @resumed_at == some(@game.time)
     } else {
       @resumed_at == old @resumed_at
@@ -98,6 +102,8 @@ pub type App {
   claim every method except [merge_records, end_sync] {
     if old @is_sync_due or @records != old @records { @is_sync_due }
   }
+
+spec fn is_stopped(mode: Mode) -> Bool { mode is :paused | :asking(_, _) }
 
 // Whether a press counts, when the screen shows `seen`.
 spec fn takes_press(app: App, seen: Game) -> Bool {
@@ -221,21 +227,24 @@ pub fn App.start(edit self) {
   @begin(course_at(@place()), :playing)
 }
 
+// A pause or a question hides the verdict of `seen`.
+fn App.is_on_verdict(self, seen: Game) -> Bool { @mode is :playing and seen.phase is :over }
+
 // Whether r works, when the screen shows `seen`.
 pub fn App.can_restart(self, seen: Game) -> Bool {
-  if @mode is :choosing { return false }
+  if @mode is :choosing | :asking(_, _) { return false }
   road = @road else return true
   match road.next_step() {
     :rebuild => true
     :next_leg => false
-    :new_road => @mode is :playing and seen.phase is :over
+    :new_road => @is_on_verdict(seen)
   }
 }
 
 // Restarts a site. On the road it pays for a rebuild, or starts a new road from the last verdict.
 pub fn App.restart_at(edit self, now: Duration) {
   spec is_on_verdict = old @mode is :playing and (old self).game_on_screen(now).phase is :over
-  claim if old @mode is :choosing {
+  claim if old @mode is :choosing | :asking(_, _) {
     identical(self, old self)
   } else if old @road is some(before) {
     if (before.award is none and before.spares >= 2)
@@ -272,8 +281,34 @@ pub fn App.toggle_pause(edit self) {
   @mode = match @mode {
     :playing => :paused
     :paused => :playing
-    :choosing => :choosing
+    :choosing | :asking(_, _) => @mode
   }
+}
+
+// Whether leaving needs a question first, when the screen shows `seen`.
+fn App.has_road_to_lose(self, seen: Game) -> Bool {
+  road = @road else return false
+  is_on_last_verdict = road.next_step() is :new_road and @is_on_verdict(seen)
+  road.legs_closed() > 0 and not is_on_last_verdict
+}
+
+// Stops the game to ask about `exit`. Returns false if the player may just leave.
+pub fn App.ask_at(edit self, exit: Exit, now: Duration) -> Bool {
+  if @mode is :asking(_, _) { return true }
+  if not @has_road_to_lose(@game_on_screen(now)) { return false }
+
+  // A tick that the player hasn't seen is taken back, since it may have brought the storm.
+  if @mode is :playing { @game = @game_on_screen(now) }
+  @last_tick = none
+  @mode = :asking(exit, was_paused: @mode is :paused)
+  true
+}
+
+// Takes the question away. That counts as a resume, or the question could do the aiming.
+pub fn App.stay(edit self) {
+  :asking(_, was_paused) = @mode else return
+  @mode = :paused
+  if not was_paused { @toggle_pause() }
 }
 
 pub fn App.release(edit self) {

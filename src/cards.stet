@@ -1,4 +1,4 @@
-// The notices that lie over the picture: the briefing, the pause and the verdict.
+// The notices that lie over the picture: the briefing, the pause, the question and the verdict.
 import extra/tui { Frame }
 import ./app { App }
 import ./color { Rgb, on_board }
@@ -6,12 +6,15 @@ import ./game { Ending, Game }
 import ./road { Award, Road, legs, rebuild_cost }
 import ./truck { Stars }
 
+const question = "Abandon the road? You can't come back to it."
+
 type Line { text: Text, ink: Rgb = color.plain }
 
 pub fn draw(edit frame: Frame, app: App) {
   match app.mode {
     :choosing => draw_centered(edit frame, briefing(app))
     :paused => draw_centered(edit frame, [Line { text: "Paused. The storm will wait." }])
+    :asking(_, _) => draw_card(edit frame, 0, [Line { text: question, ink: color.caution }])
     :playing => if app.game.ending() is some(ending) {
       draw_card(edit frame, 0, verdict(app.game, ending) + road_verdict(app))
     }

@@ -12,6 +12,7 @@ import ./survey
 
 const records_path = "state/meet-in-the-middle/records.json"
 const warning = "Records aren't being saved."
+const question = "Abandon the road? You can't come back to it."
 const left = "\x1b[D"
 const right = "\x1b[C"
 const escape = "\x1b"
@@ -101,7 +102,8 @@ test "a road's records outlive a kill, and each is raised by itself" with scenar
     wait(25s)
     second.build(:falls, wobble: 8)
     expect number_after(second.screen(), "Score") is some(lower) and lower < score
-    second.process.type_text("q")
+    second.press("q", question)
+    second.process.type_text("y")
     expect second.process.wait_for_exit(1s) == 0
 
     var third = Window.open()

@@ -2,7 +2,7 @@
 import colors { ColorSupport }
 import extra/term_ui as ui
 import extra/tui
-import ./app { App }
+import ./app { App, Exit }
 import ./cards
 import ./color
 import ./game { tick_time }
@@ -21,6 +21,7 @@ pub fn show(edit app: App, support: ColorSupport, is_behind: Bool) {
     if columns < min_columns or rows < min_rows {
       // The game waits, since its timer isn't running.
       ui.text("Make the window at least {min_columns} by {min_rows}, or press q to quit.")
+      if ui.is_pressed(:char('q')) { ui.quit() }
     } else {
       show_game(app, support)
       handle_keys(edit app)
@@ -29,8 +30,6 @@ pub fn show(edit app: App, support: ColorSupport, is_behind: Bool) {
       }
     }
   })
-
-  if ui.is_pressed(:char('q'), help: "quit") { ui.quit() }
 }
 
 fn show_game(app: App, support: ColorSupport) {
@@ -68,12 +67,36 @@ fn handle_keys(edit app: App) {
     :choosing => handle_menu_keys(edit app)
     :playing => handle_game_keys(edit app)
     :paused => if ui.is_pressed(:char('p'), help: "resume") { app.toggle_pause() }
+    :asking(exit, _) => return handle_answer_keys(edit app, exit)
   }
 
   if app.mode is not :choosing {
     if ui.is_pressed(:char('r'), help: restart_help(app)) { app.restart_at(ui.elapsed()) }
-    if ui.is_pressed(:escape, help: "sites") { app.choose(0) }
+    if ui.is_pressed(:escape, help: "sites") { ask_or_leave(edit app, :list) }
   }
+
+  if ui.is_pressed(:char('q'), help: "quit") { ask_or_leave(edit app, :quit) }
+}
+
+fn ask_or_leave(edit app: App, exit: Exit) {
+  if not app.ask_at(exit, ui.elapsed()) { leave(edit app, exit) }
+}
+
+fn leave(edit app: App, exit: Exit) {
+  match exit {
+    :list => app.choose(0)
+    :quit => ui.quit()
+  }
+}
+
+fn handle_answer_keys(edit app: App, exit: Exit) {
+  if ui.is_pressed(:char('y'), help: abandon_help(exit)) { leave(edit app, exit) }
+  if ui.is_pressed(:char('n'), help: "stay") or ui.is_pressed(:escape, help: "stay") { app.stay() }
+}
+
+table abandon_help(exit: Exit) -> Str {
+  :list => "abandon"
+  :quit => "abandon and quit"
 }
 
 fn handle_menu_keys(edit app: App) {

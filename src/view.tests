@@ -14,6 +14,7 @@ const right = "\x1b[C"
 const escape = "\x1b"
 
 const steady_advice = "Steady... Space works again in a moment."
+const question = "Abandon the road? You can't come back to it."
 
 type Player { app: App, session: ui.Session, support: ColorSupport = :true_color }
 
@@ -805,10 +806,11 @@ test "a key that comes with an overdue tick can't dismiss the road's last verdic
   expect player.shows(["The gap still needs 8 segments."])
 }
 
-test "Escape abandons the road" {
+test "Escape and y abandon the road" {
   var player = Player.on_road()
   player.finish_arms(aims: true)
   player.press(escape)
+  player.press("y")
   expect player.shows(["6. The Long Road"])
   player.press(" ")
   expect player.shows(["Leg 1 of 15", "4 spare"]) and player.reading("Score") == 0
@@ -899,6 +901,7 @@ test "a closed leg counts from its closing press, and only Enter on its verdict 
   player.press(each("\r", "\r\r"))
   expect player.shows(["Otter Falls", "Leg 2 of 15", "Supply 16 ", "5 spare"])
   player.press(escape)
+  player.press("y")
   player.press(right)
   expect player.shows(["1. Miller's Creek  ☆☆☆"])
 }
@@ -1028,6 +1031,7 @@ test "a second road is a new record only if it beats the first, however that one
   var player = Player.after_first_leg()
   if each(true, false) {
     player.press(escape)
+    player.press("y")
     expect player.shows(["Best score 505.", "on one road: 1 leg."])
     player.press(" ")
   } else {
@@ -1159,4 +1163,113 @@ test "whatever is pressed on the road, the header agrees with a ledger" (
     expect player.shows(["Leg {ledger.leg} of 15", " {max(ledger.spares(), 0)} spare "])
     expect player.reading("Score") == ledger.score
   }
+}
+
+// Leg 2 has just begun, with 505 points and 5 spares.
+fn Player.on_second_leg() -> Player {
+  var player = Player.after_first_leg()
+  player.skip_until(now => now.phase is :over)
+  player.press("\r")
+  player
+}
+
+// Whether the player has gone where `key` leads, which is Escape or q.
+fn Player.has_left_by(edit self, key: Str) -> Bool {
+  if key == "q" { @session.has_quit() } else { @shows(["M E E T"]) and not @session.has_quit() }
+}
+
+test "Escape and q don't ask before leg 1 has closed, or at a site by itself" {
+  var player = Player.new()
+  (keys, segments) = each((left + " ", 3), (left + " ", 7), (right + " ", 3), (right + " ", 11))
+  player.press(keys)
+  player.app.place_well(segments)
+  key = each(escape, "q")
+  player.press(key)
+  expect player.has_left_by(key)
+}
+
+test "the question stops the swing and the storm, and n goes on from there" {
+  set_time_limit(120s)
+  var player = Player.on_second_leg()
+  player.app.place_well(2)
+  player.skip_until(now => now.seconds_left() <= 62)
+  expect player.shows(["Segment 2 of 6 on the left.", "Storm in 1:02"])
+  before = copy player.app.game
+
+  player.press(escape)
+  asked = player.screen()
+  expect player.shows([question, "Storm in 1:02"]) and player.reading("Angle") == before.crane.angle
+  player.wait(80s)
+  for key in ["\r", "r", "p", "q", " ", left, right, "x"] { expect player.ignores(key) }
+  expect player.screen() == asked and not player.session.has_quit()
+
+  player.press("n")
+  expect not player.shows([question]) and player.reading("Angle") == before.crane.angle
+  expect player.shows(["Leg 2 of 15", "Supply 14 ", " 5 spare", "Score 505", "Storm in 1:02"])
+  player.wait(tick_time)
+  expect player.reading("Angle") == after_tick(before).crane.angle
+  expect player.app.game.time_left() == before.time_left() - tick_time
+}
+
+test "the truck waits for an answer, and a verdict comes back" {
+  var player = Player.after_first_leg()
+  player.skip_until(now => now.joints_crossed() == 5)
+  player.press("q")
+  asked = player.screen()
+  player.wait(2s)
+  expect player.screen() == asked and player.shows([question, "████▙▖", "Truck: The middle"])
+  player.press(escape)
+  player.wait(275ms)  // From here on, it's seen halfway along each segment.
+  for joint in 6..=9 {
+    player.wait(550ms)
+    expect player.shows(["Truck: Joint {joint},"])
+  }
+
+  player.wait(1s)
+  player.press("q")
+  expect player.shows([question, "I'm across. 9 smooth joints."]) and not player.shows(["You gain"])
+  player.press("n")
+  expect player.shows(["You gain 505 points and a spare."]) and not player.shows([question])
+  player.press("\r")
+  expect player.shows(["Leg 2 of 15"]) and not player.session.has_quit()
+}
+
+test "y does what was asked last, and the records stand" {
+  var player = Player.on_second_leg()
+  player.press(each(escape, "q"))
+  player.press("n")
+  expect player.ignores("y") and player.ignores("n") and not player.session.has_quit()
+
+  (key, help) = each((escape, "y abandon"), ("q", "y abandon and quit"))
+  player.press(key)
+  expect player.help() == "{help}  n stay  escape stay" and not player.has_left_by(key)
+  player.press("y")
+  expect player.has_left_by(key)
+  if key == "q" { return }
+  expect player.shows(["6. The Long Road", "Best score 505. Most closed on one road: 1 leg."])
+  player.press(" ")
+  expect player.shows(["Leg 1 of 15", " 4 spare"]) and player.reading("Score") == 0
+}
+
+test "a pause outlasts the question, and q doesn't ask in a window that's too small" {
+  var player = Player.on_second_leg()
+  player.press("p")
+  player.press(escape)
+  expect player.shows([question]) and not player.shows(["Paused"])
+  player.press("n")
+  expect player.shows(["Paused. The storm will wait."])
+
+  player.press("q")
+  small = each((60, 20), (1, 1), (0, 0))
+  player.session.resize((60, 20))
+  expect player.shows(["at least 76 by 22"])
+  for key in ["y", "n", escape] { player.press(key) }
+  player.session.resize((76, 22))
+  expect player.shows([question]) and not player.session.has_quit()
+
+  if each(false, true) { player.press("n") }
+  player.session.resize(small)
+  _ = player.screen()
+  player.press("q")
+  expect player.session.has_quit()
 }
