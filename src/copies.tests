@@ -193,3 +193,17 @@ test "a save that failed is made once the disk has room" with scenarios {
     expect next.screen().contains("1. Miller's Creek  ★★★")
   })
 }
+
+test "Ctrl-C and a signal never ask, and don't wait for an answer" with scenarios {
+  set_time_limit(120s)
+  on_machine(() => {
+    var window = Window.open()
+    window.press(left + " ", "fix the segment")
+    window.build(:creek)
+    if each(false, true) { window.press(escape, question) }
+
+    is_signal = each(false, true)
+    if is_signal { window.process.signal(:term) } else { window.process.type_text("\x03") }
+    expect window.process.wait_for_exit(1s) == if is_signal { 143 } else { 130 }
+  })
+}

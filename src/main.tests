@@ -31,6 +31,12 @@ test "q quits, and the terminal is put back" {
   expect last_screen().contains("fix the segment")
 }
 
+test "a q that's typed before the first frame quits" {
+  run_as_written()
+  Stdin.after(0s, "q")
+  expect main() == 0
+}
+
 test "Ctrl-C isn't a success" {
   run_as_written()
   Stdin.after(1s, "\x03")

@@ -1273,3 +1273,112 @@ test "a pause outlasts the question, and q doesn't ask in a window that's too sm
   player.press("q")
   expect player.session.has_quit()
 }
+
+test "Escape and q ask until the road's last verdict is up, and then act at once" {
+  set_time_limit(120s)
+  var player = Player.on_second_leg()
+  ending = each(game.Ending.storm, :short, :missed, :closed)
+  if ending is not :closed { player.press("rr") }
+  match ending {
+    :storm => expect player.shows([" 1 spare"])
+    :short => player.drop_segments(2)
+    :missed => player.finish_arms(aims: false)
+    :closed => {
+      player.app.travel_to(15)
+      player.app.place_well(14)
+    }
+  }
+
+  // The key comes on the frame before the verdict, whose tick may be overdue.
+  player.skip_until(now => after_tick(now).phase is :over)
+  before = player.screen()
+  key = each(escape, "q")
+  player.session.advance(each(0s, tick_time))
+  player.press(key)
+  expect player.shows([question]) and boards(player.screen()) == boards(before)
+  player.press("n")
+  player.wait(tick_time)
+  expect player.shows([if ending is :closed { "THE ROAD IS OPEN" } else { "THE ROAD ENDS" }])
+  player.press(key)
+  expect player.has_left_by(key)
+}
+
+// The road's header, and the gauges or the truck's log.
+fn boards(screen: Str) -> Text {
+  lines = screen.lines()
+  (lines[..2] + lines[lines.size - 5..lines.size - 1]).join("\n")
+}
+
+test "a pause that came just before the last verdict doesn't skip the question" {
+  var player = Player.on_second_leg()
+  player.press("rr")
+  player.skip_until(now => after_tick(now).phase is :over)
+  player.session.advance(tick_time)
+  player.press("p")
+  player.press("q")
+  expect player.shows([question]) and not player.session.has_quit()
+}
+
+test "the question can't do the aiming, since Space waits a second after it" {
+  var player = Player.on_second_leg()
+  player.skip_until(now => now.phase is :swinging and now.crane.angle.abs() > 30)
+  (asks, resumes) = each((escape, "n"), ("q", escape), ("pq", "np"))
+  player.press(asks)
+  player.wait(2s)
+  player.press(resumes)
+  for _ in 0..40 {
+    expect player.advice() == steady_advice and player.ignores(" ")
+    player.wait(tick_time)
+  }
+
+  player.press(" ")
+  expect player.reading("Supply") == 15
+}
+
+test "a key that's held down never abandons the road" {
+  var player = Player.on_second_leg()
+  key = each(escape, "q")
+  for _ in 0..5 {
+    player.press(key)
+    player.wait(tick_time)
+    expect player.shows(["Leg 2 of 15"]) and not player.has_left_by(key)
+  }
+}
+
+// Each step works, asks, presses a stray key, stays, and then presses a key in both games.
+test "a road that's interrupted by questions agrees with one that never was" (
+  steps: [(Work, Bool, RoadKey, RoadKey); 6],
+) {
+  set_time_limit(120s)
+  var asked = Player.on_road(), plain = Player.on_road()
+  asked.app.work(:aim)
+  plain.app.work(:aim)
+  for (work, is_quitting, stray, key) in steps {
+    if plain.app.mode is :playing {
+      asked.work_after_a_second(work)
+      plain.work_after_a_second(work)
+    }
+
+    expect asked.screen() == plain.screen()
+    if plain.shows(["THE ROAD"]) { return }  // From here on, nothing is asked.
+
+    asked.session.advance(tick_time)
+    asked.press(if is_quitting { "q" } else { escape })
+    asked.press(road_key(stray))
+    asked.wait(tick_time)
+    expect asked.shows([question]) and asked.screen().count("╭") == 1
+    expect boards(asked.screen()) == boards(plain.screen())
+    asked.press("n")
+    asked.work_after_a_second(:nothing)
+    plain.work_after_a_second(:nothing)
+    expect asked.screen() == plain.screen()
+    if plain.shows(["THE ROAD"]) { return }
+    asked.press(road_key(key))
+    plain.press(road_key(key))
+  }
+}
+
+fn Player.work_after_a_second(edit self, work: Work) {
+  for _ in 0..40 { @app.tick() }
+  @app.work(work)
+}
