@@ -68,6 +68,9 @@ pub type App {
     }
   }
 
+  // The road in the list is always a new one.
+  claim if @mode is :choosing and @road is some(road) { is_new(road) }
+
   // A site by itself is played on its own terms.
   claim if @road is none { @game.bridge.terms == @game.bridge.site.terms() }
 
@@ -91,6 +94,17 @@ pub type App {
   claim every method except [begin, start, choose] {
     if old @road is some(before) and not (is_last_attempt(before) and old @game.phase is :over) {
       @road is some(after) and gives_nothing_free(before, after)
+    }
+  }
+
+  // Nothing moves while a question is up, and only leaving can cost anything. That goes for a
+  // restart too.
+  claim every method except [begin, start, choose] {
+    if old @mode is :asking(_, _) { identical(@game, old @game) }
+  }
+  claim every method except [begin, start, choose] {
+    if old @mode is :asking(_, _) or @mode is :asking(_, _) {
+      @road == old @road and @game.bridge == old @game.bridge
     }
   }
 
@@ -196,6 +210,8 @@ fn App.begin(edit self, course: Course, mode: Mode) {
     road.award is none and road.score <= @records.score and road.legs_closed() <= @records.legs
   }
 
+  proved require if mode is :choosing and course is :road(road) { is_new(road) }
+
   seed = @seeds.next()
   match course {
     :site(site) => (@game, @road) = (Game.new(site, seed), none)
@@ -294,6 +310,25 @@ fn App.has_road_to_lose(self, seen: Game) -> Bool {
 
 // Stops the game to ask about `exit`. Returns false if the player may just leave.
 pub fn App.ask_at(edit self, exit: Exit, now: Duration) -> Bool {
+  spec seen = (old self).game_on_screen(now)
+  claim if old @mode is :asking(_, _) {
+    result
+  } else if old @mode is not :choosing and old @road is some(road) {
+    result
+      == ((road.leg > 1 or road.award is not none)
+        and not (is_last_attempt(road) and old @mode is :playing and seen.phase is :over))
+  } else {
+    not result
+  }
+
+  claim if result and old @mode is :playing {
+    @mode == :asking(exit, false) and identical(@game, seen)
+  } else if result and old @mode is :paused {
+    @mode == :asking(exit, true)
+  } else {
+    identical(self, old self)
+  }
+
   if @mode is :asking(_, _) { return true }
   if not @has_road_to_lose(@game_on_screen(now)) { return false }
 
@@ -306,6 +341,12 @@ pub fn App.ask_at(edit self, exit: Exit, now: Duration) -> Bool {
 
 // Takes the question away. That counts as a resume, or the question could do the aiming.
 pub fn App.stay(edit self) {
+  claim if old @mode is :asking(_, is_pause_due) {
+    @mode == if is_pause_due { :paused } else { :playing }
+  } else {
+    identical(self, old self)
+  }
+
   :asking(_, was_paused) = @mode else return
   @mode = :paused
   if not was_paused { @toggle_pause() }
