@@ -17,6 +17,7 @@ It needs a UTF-8 terminal of at least 76 by 22, and looks best in 24-bit color.
 | Space | Start, and then fix the swinging segment |
 | Enter | Skip the truck's drive, and then go on or try again |
 | p, r, Escape, q | Pause, restart, go back to the sites, quit |
+| y, n | Answer "Abandon the road?" |
 
 - The **dotted line** and the two **gap gauges** show how the arms will end up if you press now and
   every later segment is aimed exactly as high as it will sag. For the last segment they show just
@@ -42,7 +43,11 @@ The second lap has 75% of each site's tolerances and the third 50%, and neither 
 - **A rebuild costs 2 spares**, and gives you a fresh clock. Press Enter after a miss or the storm, or
   r at any point before the leg closes. You get the old bridge's segments back, but not fallen ones.
 - With fewer than 2 spares, a miss or the storm ends the road. Running out of segments always does.
-  Enter or r then starts a new one. Escape and q abandon a road, and its records stand.
+  Enter or r then starts a new one.
+- From the press that closes leg 1 until the road's last verdict, **Escape and q ask first**:
+  "Abandon the road? You can't come back to it." The game stops while it asks. y goes to the list or
+  quits, and your records stand. n or Escape takes you back to where you were, and Space then waits
+  a second, as after a pause. Ctrl-C never asks, and nor does q while the window is too small.
 
 ## Records
 The list shows each site's best stars, your best score on the road, and the most legs that you've
@@ -97,6 +102,10 @@ These hold for every call that returns. An attempt lasts until you restart, rebu
 - Until you leave a road or it has ended, nothing else gives a spare or a point, no leg is skipped,
   and none is scored twice. A restart rebuilds a leg exactly when it hasn't closed and you have 2
   spares or more. Otherwise it changes nothing, except on the last verdict.
+- A request to leave gets the question exactly when leg 1 has closed and the road's last verdict
+  isn't up. Asking stops the game as it was, before any tick that came at the same instant. Until you
+  stay or leave, nothing moves, and your leg, score, spares and bridge are as they were. Staying
+  changes none of them. It brings back a pause if there was one, and otherwise counts as a resume.
 - The press that closes a leg raises the best score and the most legs to the road's. No record in
   the running game is ever lowered, and a press that raises one marks it as due to be saved.
 - The text that's made for the file reads back, with no record lower than the game's or than the
@@ -105,12 +114,13 @@ These hold for every call that returns. An attempt lasts until you restart, rebu
 ## Where the proofs stop
 - **At the screen.** No claim covers drawing. Tests read back the angle, the gaps, the tolerances,
   the needles, the ▼, the arms, the dots, the truck's log and the verdict, at every site, and the
-  road's leg, score, spares and verdicts, "New record!" and the key help. They also check that
-  "Steady..." shows just while a swinging segment has to wait.
+  road's leg, score, spares and verdicts, "New record!", the question and the key help. They also
+  check that "Steady..." shows just while a swinging segment has to wait.
 - **At the keys and the timer.** Which key pauses, restarts, leaves or lets go is only tested. So is
   that ticks arrive, that they wait for a stalled terminal, that a suspend, a small window or a
   stall doesn't count as a pause, and that a press which comes with an overdue tick is delivered at
-  the same instant. Nothing covers frames that were sent and not yet shown.
+  the same instant. That Escape and q go through the question, and that only y then abandons the
+  road, is only tested too. Nothing covers frames that were sent and not yet shown.
 - **At the file.** That a save is made when it's due, that a damaged file is left alone, and that
   nothing is lost to a kill, a power cut, a failing disk or another copy are only tested.
 - **At the figures.** The claims take each site's tolerance, supply and storm time from
