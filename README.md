@@ -66,64 +66,78 @@ game leaves it as it is, and keeps your records until you quit. Mend or delete t
 saved the next time that you set a record, come back to the list or quit.
 
 ## What's proved
-These hold for every call that returns. An attempt lasts until you restart, rebuild, go on or leave.
+These rules hold unless the game panics, and the next section says where their proofs stop. An
+attempt lasts until you restart, rebuild, go on or leave. A press means Space, a tick is one 25 ms
+step of the game, and the question is "Abandon the road?".
 
+### Building
 - During an attempt, a fixed joint never changes, and only a press changes the bridge. Time, wind,
   the truck and a pause never move an arm or take a segment, and a paused game stands still.
 - No segment is let go until the game's clock has run a full second since the last resume. A press
-  before then changes nothing at all. Outside that second and a pause, a press always lets a
-  swinging segment go. Pausing and resuming leave the swing, the storm's clock and the bridge alone.
+  before then changes nothing at all. Outside that second, a pause and the question, a press always
+  lets a swinging segment go.
+- Pausing and resuming leave the swing, the storm's clock and the bridge alone.
 - Letting go of a swinging segment takes exactly one from the supply. If the bolts reach that far,
   it's fixed at the crane's angle, on the arm whose turn it is, and the other arm is left alone.
   Otherwise it falls, and neither arm changes. A press at any other time leaves the bridge and the
   supply as they were.
-- A press that's delivered at the same instant as a tick gets the angle from before that tick, and
-  does nothing if that's the tick that ends the second.
+- A press that arrives together with a tick counts as coming before it, so it gets the earlier angle.
 - A new piece lowers and tilts down every earlier piece of its arm.
 - An error at one joint changes nothing before it, and grows steadily with the distance beyond it.
 - The banks take turns. Every segment is in the supply, in an arm or in the river. The work is called
   off for lack of segments exactly when more were lost than there were spares.
+- While a segment swings within the bolts' reach, the forecast is the finished bridge with that
+  angle next, and each later joint aimed as high as it will sag. For the last segment it's exactly
+  the bridge that a press gives.
+
+### The verdict
 - The bridge closes exactly when it's complete and its tips agree in height and slope within its
   tolerance, which is the site's or the leg's.
 - The verdict that's chosen says closed, missed or too few segments exactly when that's so. It
   blames the storm exactly when the storm's clock has run out, which can't happen to a finished
   bridge.
-- While a segment swings within the bolts' reach, the forecast is the finished bridge with that
-  angle next, and each later joint aimed as high as it will sag. For the last segment it's exactly
-  the bridge that a press gives.
 - The truck has a reading for every joint, which equals the change in the road's slope and height
   there. A finished bridge gets its verdict only after the truck has set out, and by then every
   joint counts as crossed, even if the drive was skipped.
 - A bridge earns stars exactly when it closes: two from 60% of the coffee, and three from 80%. A
   site's best stars are raised by the press that earns them, and never by one on the road.
+
+### The road
 - A road starts on leg 1 with 4 spares and no score, and each leg has the site, the tolerances and
   the ▼ that are given above. A fall costs one spare and a rebuild two, and nothing else costs any.
   The press that closes a leg scores it, and earns its spare, exactly as above.
 - Until you leave a road or it has ended, nothing else gives a spare or a point, no leg is skipped,
-  and none is scored twice. A restart rebuilds a leg exactly when it hasn't closed and you have 2
-  spares or more. Otherwise it changes nothing, except on the last verdict.
-- A request to leave gets the question exactly when leg 1 has closed and the road's last verdict
-  isn't up. Asking stops the game as it was, before any tick that came at the same instant. Until you
-  stay or leave, nothing moves, and your leg, score, spares and bridge are as they were. Staying
-  changes none of them. It brings back a pause if there was one, and otherwise counts as a resume.
-- The press that closes a leg raises the best score and the most legs to the road's. No record in
-  the running game is ever lowered, and a press that raises one marks it as due to be saved.
-- The text that's made for the file reads back, with no record lower than the game's or than the
-  one that the file held.
+  and none is scored twice.
+- A restart rebuilds a leg exactly when it hasn't closed, you have 2 spares or more, and the question
+  isn't up. On the last verdict it starts a new road. Otherwise it changes nothing.
+- Leaving a road needs the question exactly when leg 1 has closed and the last verdict isn't up.
+  Ctrl-C, signals and q in a window that's too small skip that check.
+- The question stops the game as it was, even if a tick arrives with it. Nothing moves while it's up,
+  and neither being asked nor staying changes your leg, score, spares or bridge. Staying brings back
+  a pause if there was one, and otherwise counts as a resume.
+
+### The records
+- The press that closes a leg raises the best score and the most legs, if this road beats them. No
+  record in the running game is ever lowered, and a press that raises one asks for a save.
+- If a save has text to write, that text can be read back, and has no record lower than the game's
+  or the file's. Getting it to the disk is only tested.
 
 ## Where the proofs stop
 - **At the screen.** No claim covers drawing. Tests read back the angle, the gaps, the tolerances,
   the needles, the ▼, the arms, the dots, the truck's log and the verdict, at every site, and the
   road's leg, score, spares and verdicts, "New record!", the question and the key help. They also
   check that "Steady..." shows just while a swinging segment has to wait.
-- **At the keys and the timer.** Which key pauses, restarts, leaves or lets go is only tested. So is
-  that ticks arrive, that they wait for a stalled terminal, that a suspend, a small window or a
-  stall doesn't count as a pause, and that a press which comes with an overdue tick is delivered at
-  the same instant. That Escape and q go through the question, and that only y then abandons the
-  road, is only tested too. Nothing covers frames that were sent and not yet shown.
-- **At the file.** That a save is made when it's due, that a damaged file is left alone, and that
-  nothing is lost to a kill, a power cut, a failing disk or another copy are only tested.
-- **At the figures.** The claims take each site's tolerance, supply and storm time from
+- **At the keys.** Which key pauses, restarts, leaves or lets go is only tested. So is that Escape
+  and q go through the question, and that only y then abandons the road.
+- **At the timer.** It's only tested that ticks arrive, that they wait for a stalled terminal, and
+  that a press made while a tick is overdue arrives together with it. So is that a suspend, a small
+  window or a stall doesn't count as a pause. Nothing covers frames that were sent and not yet shown,
+  or which frame a pause stops on when a tick is overdue.
+- **At the file.** It's only tested that saved records are loaded, that a save is made when it's asked
+  for, that a damaged file is left alone, and that no saved record is lost to a kill, a power cut, a
+  failing disk or another copy. So is the list's warning. A new record that can't be saved is lost
+  when you quit, and only the list says so.
+- **At the figures.** The claims take each site's tolerance, supply, storm time and ▼ from
   src/site.stet, and the bolts' reach and a segment's length from src/arm.stet. Tests check those.
   How much coffee a bump spills is only tested, though it's proved that the cup stays full only on a
   ride with no bumps.
