@@ -50,3 +50,54 @@ All of it was on the built program, in a pseudo-terminal or tmux.
   hangup.
 - No terminal, a pipe into itself, NO_COLOR and TERM=dumb.
 - Not tried: a file that the user may not read or write, since the review ran as root.
+
+## 2027-01-09, at 32f6701
+A second look, at what the review above left out. One new bug, which is small and loses no record.
+The code hasn't changed, so that review's two bugs and four questions still stand.
+
+### Bugs
+1. **Two presses of Enter on a frozen screen dismiss a verdict that was never drawn.**
+   - Input: at 76 by 22, close leg 1 of the Long Road, and go on to leg 2. Press r twice, which
+     leaves 1 spare, and fix all 11 segments straight, so that the tips miss. As the truck sets out,
+     stop reading the game's output, as a stalled connection would. After 2 s, press Enter, and press
+     it again half a second later. Then read on. SIGSTOP, Enter, Enter and SIGCONT does the same.
+   - Right: the drive is skipped, and the verdict with "THE ROAD ENDS" is up, as it is after one
+     Enter. NOTES.md says that a key that comes while a frame is overdue "applies to the last frame
+     that was drawn", and for both presses that frame said "skip the drive".
+   - Seen: a new road was under way, with "Leg 1 of 15" and "Score 0". No frame had the verdict, so
+     the old road's result and the truck's full log were never shown. With Enter and then q, the game
+     exits with neither the question nor the verdict, though q alone asks.
+
+### For the owner to decide
+- Should a held Enter stop at a verdict? At 30 repeats a second it skips the drive, shows the road's
+  last verdict for one frame, and starts a new road. Mending the bug above needn't change that.
+- Should r cost spares if the leg has only just begun? Each repeat of a held r pays for another
+  rebuild of an empty bridge, so one long press took 5 spares down to 1. It may be meant, since
+  the ticket's case 6 presses r twice.
+- Should the letters work with Caps Lock on? P doesn't pause, so the storm's clock runs on, and Q, R,
+  Y and N do nothing either. Space still works, so nothing warns the player beforehand.
+- Should the game send less, or README.md say that it needs a fast link? A swing takes about 130 KB/s
+  at 80 by 24, and 520 KB/s at 200 by 50, in 24-bit color. On a slower link, Space fixes a frame that
+  was sent and not yet shown, as rule 6 allows. At 80 by 24 and 32 KB/s, a press on +31 fixed +40,
+  and at 62 KB/s one on +30 fixed +38. On the first joint of Miller's Creek, 8 mm/m comes to 160 mm
+  at the tip, and the tolerance is 150.
+
+### What was tried
+It was on the built program in a pseudo-terminal, apart from the last item.
+- Records that can't be read or written, with root's right to ignore file modes dropped: the file,
+  its folder and the folder above, from the start, during play, and mended during play. The list
+  warned whenever a save failed, and the file was left alone.
+- The records' folder deleted, moved or replaced during play. A repeated or missing field, a hard
+  link, a link within the folder, a missing or unusable HOME, and a path that isn't UTF-8.
+- The save's lock held by another process. Each wait was 2 s and cost no storm time, and the record
+  was saved on SIGTERM once the lock was free.
+- Under a shell: Ctrl-Z with a resize, bg, fg and kill, a start in the background, and redirections.
+  SIGQUIT, and a closed terminal with SIGHUP ignored. Keypad keys, control keys and stray bytes.
+- Links of 11 to 125 KB/s. At 32 to 125 KB/s, each frame was checked: the swing never jumped, and
+  every press fixed the angle of the last frame sent.
+- 16 and 256 colors. The steepest arms at Rubber Canyon and Thunder Gorge, at 76 by 22, where the
+  truck called out every joint. Pressing as the needle covers the ▼ got three stars, four times of four.
+- The storm at Miller's Creek came after 75.0 s. Memory stayed at 4 MB over 200 s on its verdict.
+- In a separate model of the ▼ and the picture's scale: the ▼ kept the bridge closable in 51,000
+  positions, judged by a search of all whole angles. A search among slips of 6 mm/m either way found
+  none that changes the scale.
