@@ -51,9 +51,8 @@ fn run_on_screen(edit app: App) -> ui.Ending {
   ending
 }
 
-pub fn main() -> u8 {
-  _ = cli.read<Options>("meet-in-the-middle") catch e { return cli.report(e) }
-  var app = App.new(u64(Random.below(Int.max_value())))
+// Plays until the game ends, and returns the exit code.
+fn play(take app: App) -> u8 {
   ending = run_on_screen(edit app) catch e {
     return io.report(1, "meet-in-the-middle: can't use the terminal: {e}")
   }
@@ -62,4 +61,9 @@ pub fn main() -> u8 {
     :quit => 0
     :interrupted => 130  // as a shell reports Ctrl-C
   }
+}
+
+pub fn main() -> u8 {
+  _ = cli.read<Options>("meet-in-the-middle") catch e { return cli.report(e) }
+  play(App.new(u64(Random.below(Int.max_value()))))
 }

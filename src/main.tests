@@ -6,6 +6,7 @@ import tasks
 import unix { FakeTerminal }
 import extra/tui
 import ./screens { number_after }
+import ./survey
 
 with Env = FakeEnv.new(),
   Fs, Disk, FileInfo, FileControl = FakeDisk.new(),
@@ -188,4 +189,43 @@ test "with no home folder, the list says that records aren't being saved" {
   run_as_written()
   Stdin.after(1s, "q")
   expect main() == 0 and last_screen().contains("Records aren't being saved.")
+}
+
+const records_folder = "/state/meet-in-the-middle"
+const records_path = "/state/meet-in-the-middle/records.json"
+const blank_records = `{"stars":[0,0,0,0,0],"score":0,"legs":0}`
+
+fn set_records_file(contents: Str) {
+  Env.vars["XDG_STATE_HOME"] = "/state"
+  io.make_folders(records_folder)
+  io.save(records_path, contents)
+}
+
+// Waits for a good angle.
+fn App.aim(edit self) {
+  target = survey.best_angle(@game.bridge)
+  while @game.phase is not :swinging or (@game.crane.angle - target).abs() > 1 { @tick() }
+}
+
+// A Space before the next tick closes Miller's Creek, by itself or as leg 1.
+fn App.about_to_close(is_on_road: Bool) -> App {
+  var app = App.new(1)
+  if is_on_road { app.choose(-1) }
+  app.start()
+  for _ in 0..7 {
+    app.aim()
+    app.release()
+  }
+
+  app.aim()
+  app
+}
+
+test "a record that's saved ends the game quietly" {
+  run_as_written()
+  set_records_file(blank_records)
+  Stdin.after(0s, " ")
+  Stdin.after(1s, "q")
+  expect play(App.about_to_close(is_on_road: false)) == 0 and Log.lines.is_empty()
+  expect records_file.load().stars == [3, 0, 0, 0, 0]
 }
