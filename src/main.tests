@@ -8,6 +8,9 @@ import extra/tui
 import ./screens { number_after }
 import ./survey
 
+const warning = "Records aren't being saved."
+const farewell = "meet-in-the-middle: your new records weren't saved."
+
 with Env = FakeEnv.new(),
   Fs, Disk, FileInfo, FileControl = FakeDisk.new(),
   Log = FakeLog.new(),
@@ -188,7 +191,7 @@ test "a suspend or a stall starts no wait for Space" {
 test "with no home folder, the list says that records aren't being saved" {
   run_as_written()
   Stdin.after(1s, "q")
-  expect main() == 0 and last_screen().contains("Records aren't being saved.")
+  expect main() == 0 and last_screen().contains(warning)
 }
 
 const records_folder = "/state/meet-in-the-middle"
@@ -228,4 +231,54 @@ test "a record that's saved ends the game quietly" {
   Stdin.after(1s, "q")
   expect play(App.about_to_close(is_on_road: false)) == 0 and Log.lines.is_empty()
   expect records_file.load().stars == [3, 0, 0, 0, 0]
+}
+
+test "the list warns from the start if the file is there and the disk is full" {
+  run_as_written()
+  set_records_file(blank_records)
+  is_full = each(true, false)
+  if is_full { Fs.max_file_size = 0 }
+  Stdin.after(1s, "q")
+  (exit_code, seen) = tasks.all(() => main(), () => screen_after(100ms))
+  expect seen.contains("M E E T") and seen.contains(warning) == is_full
+  expect exit_code == 0 and Log.lines.is_empty()
+  expect io.read_text(records_path) == blank_records
+  expect io.list_names(records_folder) == ["records.json"]
+}
+
+test "if the disk fills during play, the verdict warns, and so does quitting unless room is made" {
+  run_as_written()
+  set_records_file(blank_records)
+  is_room_made = each(false, true)
+  Stdin.after(10ms, " ")
+  Stdin.after(2s, "\r")
+  Stdin.after(4s, "q")
+  Stdin.after(5s, "y")
+  (exit_code, seen) = tasks.all(
+    () => play(App.about_to_close(is_on_road: true)),
+    () => {
+      _ = tasks.sleep(5ms)
+      Fs.max_file_size = 0
+      verdict = screen_after(3s)
+      if is_room_made { Fs.max_file_size = 1000 }
+      verdict
+    },
+  )
+
+  expect exit_code == 0 and seen.contains("points and a spare.") and seen.contains(warning)
+  if is_room_made {
+    saved = records_file.load()
+    expect Log.lines.is_empty() and saved.score == number_after(seen, "Score") and saved.legs == 1
+  } else {
+    expect Log.lines == [farewell] and io.read_text(records_path) == blank_records
+  }
+}
+
+test "Ctrl-C during the drive says that a damaged file didn't get the new stars" {
+  run_as_written()
+  set_records_file("\{")
+  Stdin.after(0s, " ")
+  Stdin.after(2s, "\x03")
+  expect play(App.about_to_close(is_on_road: false)) == 130 and last_screen().contains("Truck:")
+  expect Log.lines == [farewell] and io.read_text(records_path) == "\{"
 }
