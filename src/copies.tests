@@ -207,3 +207,21 @@ test "Ctrl-C and a signal never ask, and don't wait for an answer" with scenario
     expect window.process.wait_for_exit(1s) == if is_signal { 143 } else { 130 }
   })
 }
+
+test "the game speaks up even if a signal comes during its last try at saving" with scenarios {
+  set_time_limit(120s)
+  on_machine(() => {
+    write_file(records_path, "not records")
+    var window = Window.open()
+    window.press(" ", "fix the segment")
+    window.build(:creek)
+    set_disk_fault(:stalled(records_path))
+    window.process.type_text("q")
+    wait(100ms)
+    window.process.signal(:int)
+    wait(100ms)
+    set_disk_fault(:ok)
+    expect window.process.wait_for_exit(5s) == 130
+    expect window.process.stderr().contains("meet-in-the-middle: your new records weren't saved.")
+  })
+}

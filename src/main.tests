@@ -1,4 +1,5 @@
 // These tests run the real main on a fake terminal. Time is simulated, so waiting takes no time.
+import file_details
 import sim
 import sockets { FakeSignals }
 import system { FakeDisk, FakeEnv, FakeLog, FakeStdin, FakeStdout }
@@ -281,4 +282,60 @@ test "Ctrl-C during the drive says that a damaged file didn't get the new stars"
   Stdin.after(2s, "\x03")
   expect play(App.about_to_close(is_on_road: false)) == 130 and last_screen().contains("Truck:")
   expect Log.lines == [farewell] and io.read_text(records_path) == "\{"
+}
+
+type Trouble = full_disk | damaged_file | read_only_file
+type WayOut = q | ctrl_c | sigterm
+
+// The closing press is at 10 ms, the verdict is up at 3 s, and the game ends at 4 s. The trouble
+// lasts from `from` to `until`, each of which comes before, between or after those.
+test "however saving fails and the game ends, it speaks up exactly if a new record was lost" {
+  run_as_written()
+  set_time_limit(120s)
+  set_records_file(`{"stars":[1,2,0,0,0],"score":0,"legs":0}`)
+  (is_on_road, closes) = each((false, true), (true, true), (true, false))
+  trouble = each(Trouble.all)
+  (from, until) = each((0s, 5ms), (0s, 5s), (5ms, 3500ms), (5ms, 5s), (1s, 5s))
+  if closes {
+    Stdin.after(10ms, " ")
+    Stdin.after(1200ms, "\r")
+  }
+
+  way_out = each(WayOut.all)
+  match way_out {
+    :q => Stdin.after(4s, "qy")
+    :ctrl_c => Stdin.after(4s, "\x03")
+    :sigterm => Signals.after(4s, :term)
+  }
+
+  (_, exit_code, seen) = tasks.all(
+    () => cause(trouble, from, until),
+    () => play(App.about_to_close(is_on_road)),
+    () => screen_after(3s),
+  )
+
+  saved = records_file.load()
+  is_kept = if is_on_road { saved.legs == 1 } else { saved.stars[0] == 3 }
+  expect is_kept == (closes and (from > 10ms or until < 4s))
+  expect Log.lines == if closes and not is_kept { [farewell] } else { [] }
+  expect seen.contains(warning) == (closes and from < 10ms < until)
+  expect Terminal.mode is :normal and (exit_code == 0) == (way_out is :q)
+  expect (Signals.exit_signal == :term) == (way_out is :sigterm)
+}
+
+fn cause(trouble: Trouble, from: Duration, until: Duration) {
+  if from > 0s { _ = tasks.sleep(from) }
+  contents = io.read(records_path)
+  match trouble {
+    :full_disk => Fs.free_bytes = 0
+    :damaged_file => io.save(records_path, "\{")
+    :read_only_file => file_details.chmod(records_path, 0o444)
+  }
+
+  _ = tasks.sleep(until - from)
+  match trouble {
+    :full_disk => Fs.free_bytes = 1000
+    :damaged_file => io.save(records_path, contents)
+    :read_only_file => file_details.chmod(records_path, 0o644)
+  }
 }

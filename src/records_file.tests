@@ -93,3 +93,46 @@ test "a read-only file is loaded, and a save fails even with nothing to add" {
 
   expect load() == some_records
 }
+
+type Obstacle =
+  | nothing
+  | no_room
+  | little_room
+  | file_size_limit
+  | failing_writes
+  | failing_syncs
+  | read_only_file
+  | read_only_folder
+
+fn put_in_the_way(obstacle: Obstacle) {
+  size = io.read(path).size
+  match obstacle {
+    :nothing => {}
+    :no_room => Fs.free_bytes = 0
+    :little_room => Fs.free_bytes = size
+    :file_size_limit => Fs.max_file_size = size
+    :failing_writes => Fs.write_errors_one_in = 1
+    :failing_syncs => Fs.syncs_before_failure = 0
+    :read_only_file => file_details.chmod(path, 0o444)
+    :read_only_folder => file_details.chmod(folder(), 0o555)
+  }
+}
+
+fn can_save(mine: Records) -> Bool {
+  save(mine) catch _ { return false }
+  true
+}
+
+// The list's warning goes by the first of these saves.
+test "a save with nothing to add works exactly when one with a new record would" {
+  had = each(no_records, some_records)
+  save(had)
+  before = io.read(path)
+  obstacle = each(Obstacle.all)
+  put_in_the_way(obstacle)
+
+  could_save = can_save(had)
+  expect io.read(path) == before
+  expect could_save == can_save(Records { stars: [3; 5], score: 11_000, legs: 15 })
+  expect could_save == (obstacle is :nothing)
+}
