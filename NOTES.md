@@ -24,6 +24,8 @@
 12. While "Abandon the road?" is up, nothing moves: not the swing, the arms, the truck or the storm's
     clock.
 13. Being asked never changes my leg, my score, my spares or my bridge.
+14. The game never ends with a new record of mine unsaved without telling me, unless it's killed
+    outright or the terminal is gone.
 
 ## Other rules that a player would notice
 - A segment is 5 m long. A joint that carries n segments sags by the site's flex times n², in mm/m.
@@ -94,8 +96,14 @@
   raises them. A road itself is never saved.
 - A copy picks up what others have saved when it starts, saves, begins a road or returns to the list.
 - A file that's damaged, even one that's empty or has a field that the game doesn't know, is left
-  as it is, and so is one that can't be read or written. The game keeps its own records, and the
-  list says "Records aren't being saved." So it does if neither XDG_STATE_HOME nor HOME is set.
-- The file is made when the game starts, so the list warns at once if it can't be written.
+  as it is, and so is one that can't be read or written. The save then fails, as it does if neither
+  XDG_STATE_HOME nor HOME is set, and the game keeps its own records.
+- A save with nothing to add fails too if a new record couldn't be saved then, as on a full disk.
+  One is made when the game starts, so the list warns at once.
+- A verdict's warning is its last line. It hides none of the others, the header or the log.
 - A save waits at most 2 s for another copy's. One that failed is tried again whenever the copy picks
-  up records, and on quitting. The message goes once one works.
+  up records, and on quitting. The warning goes once one works.
+- A record counts as saved once the file has held one as good, whichever copy wrote it. So the game
+  ends quietly if the file was only damaged or lost afterward.
+- SIGTERM gives the game 5 s to end. If the terminal takes no output for all that time, the game is
+  killed outright.

@@ -61,9 +61,13 @@ record.
 
 **To clear your records,** quit every copy of the game and delete that file.
 
-If the list says "Records aren't being saved.", the file is damaged, or can't be read or written. The
-game leaves it as it is, and keeps your records until you quit. Mend or delete the file, and they're
-saved the next time that you set a record, come back to the list or quit.
+While the last save has failed, the list and every verdict say "Records aren't being saved." The disk
+is full, or the file is damaged, or can't be read or written. The game leaves it as it is, and keeps
+your records until you quit. Make room, or mend or delete the file, and they're saved the next time
+that you set a record, come back to the list or quit. If the game ends with a record that you set and
+it never saved, even by Ctrl-C or SIGTERM, it prints this on standard error, and exits as usual:
+
+    meet-in-the-middle: your new records weren't saved.
 
 ## What's proved
 These rules hold unless the game panics, and the next section says where their proofs stop. An
@@ -121,6 +125,8 @@ step of the game, and the question is "Abandon the road?".
   record in the running game is ever lowered, and a press that raises one asks for a save.
 - If a save has text to write, that text can be read back, and has no record lower than the game's
   or the file's. Getting it to the disk is only tested.
+- A record that you set counts as unsaved until a save has worked or the file has held one as good.
+  Nothing else counts as unsaved. Telling you so when the game ends is only tested.
 
 ## Where the proofs stop
 - **At the screen.** No claim covers drawing. Tests read back the angle, the gaps, the tolerances,
@@ -135,8 +141,8 @@ step of the game, and the question is "Abandon the road?".
   or which frame a pause stops on when a tick is overdue.
 - **At the file.** It's only tested that saved records are loaded, that a save is made when it's asked
   for, that a damaged file is left alone, and that no saved record is lost to a kill, a power cut, a
-  failing disk or another copy. So is the list's warning. A new record that can't be saved is lost
-  when you quit, and only the list says so.
+  failing disk or another copy. So are the warning in the list and on a verdict, and that a save
+  with nothing to add notices a full disk.
 - **At the figures.** The claims take each site's tolerance, supply, storm time and ▼ from
   src/site.stet, and the bolts' reach and a segment's length from src/arm.stet. Tests check those.
   How much coffee a bump spills is only tested, though it's proved that the cup stays full only on a

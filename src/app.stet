@@ -30,6 +30,7 @@ pub type App {
   pub readonly road: Road? = none,
   pub readonly mode: Mode = :choosing,
   pub readonly records: Records = no_records,
+  on_file: Records = no_records,          // The best that the file is known to have held.
   score_to_beat: Score = 0,               // The best score from before this road.
   pub readonly is_sync_due: Bool = true,  // The records should be exchanged with their file now.
   pub readonly is_saving: Bool = true,    // The last exchange worked.
@@ -117,6 +118,12 @@ pub type App {
     if old @is_sync_due or @records != old @records { @is_sync_due }
   }
 
+  // A record that's raised counts as unsaved until the file has been heard from, and no other does.
+  claim covers(@records, @on_file)
+  claim every method except [merge_records, end_sync] {
+    @has_unsaved_record() == ((old self).has_unsaved_record() or @records != old @records)
+  }
+
 spec fn is_stopped(mode: Mode) -> Bool { mode is :paused | :asking(_, _) }
 
 // Whether a press counts, when the screen shows `seen`.
@@ -174,13 +181,24 @@ pub fn App.best_stars(self, site: Site) -> Stars { @records.stars_at(site) }
 
 pub fn App.is_new_record(self) -> Bool { @road is some(road) and road.score > @score_to_beat }
 
+// Whether quitting now would lose a record that the player has set.
+pub fn App.has_unsaved_record(self) -> Bool { @records != @on_file }
+
 // Takes in the file's records. A road that's just beginning has to beat those too.
 pub fn App.merge_records(edit self, saved: Records) {
+  claim @has_unsaved_record() == not covers((old @on_file).merged(saved), old @records)
+
   @records = @records.merged(saved)
+  @on_file = @on_file.merged(saved)
   if @road == Road.new() { @score_to_beat = @records.score }
 }
 
-pub fn App.end_sync(edit self, is_saving: Bool) { (@is_sync_due, @is_saving) = (false, is_saving) }
+pub fn App.end_sync(edit self, is_saving: Bool) {
+  claim @has_unsaved_record() == ((old self).has_unsaved_record() and not is_saving)
+
+  (@is_sync_due, @is_saving) = (false, is_saving)
+  if is_saving { @on_file = @records }
+}
 
 // The game as it was drawn last, for a key that's delivered at `now`.
 pub fn App.game_on_screen(self, now: Duration) -> read Game {

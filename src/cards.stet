@@ -16,7 +16,7 @@ pub fn draw(edit frame: Frame, app: App) {
     :paused => draw_centered(edit frame, [Line { text: "Paused. The storm will wait." }])
     :asking(_, _) => draw_card(edit frame, 0, [Line { text: question, ink: color.caution }])
     :playing => if app.game.ending() is some(ending) {
-      draw_card(edit frame, 0, verdict(app.game, ending) + road_verdict(app))
+      draw_card(edit frame, 0, verdict(app.game, ending) + road_verdict(app) + warning(app))
     }
   }
 }
@@ -48,8 +48,15 @@ fn briefing(app: App) -> List<Line> {
   ]
 
   body = if app.road is some(road) { road_briefing(app, road) } else { site_briefing(app) }
-  if app.is_saving { return heading + body }
-  heading + body + [Line { text: "Records aren't being saved.", ink: color.bad }]
+  heading + body + warning(app)
+}
+
+fn warning(app: App) -> List<Line> {
+  if app.is_saving {
+    []
+  } else {
+    [Line { text: "Records aren't being saved.", ink: color.bad }]
+  }
 }
 
 fn site_briefing(app: App) -> List<Line> {

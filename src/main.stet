@@ -36,15 +36,17 @@ fn run_on_screen(edit app: App) -> ui.Ending {
   (ending, received) = terminal.full_screen(time_to_stop, screen => with ScreenIo = screen.io() {
     sync_records(edit app)
     options = ui.Options { uses_mouse: false, palette: support }
-    with Output = Progress {}, ScreenIo = WatchedScreen {} {
+    ended = with Output = Progress {}, ScreenIo = WatchedScreen {} {
       ui.run(edit app, options, (edit draft, edit provider) => with ui.View = edit provider {
         view.show(edit draft, support, is_behind: Output.is_behind(Clock.monotonic()))
         if draft.is_sync_due { sync_records(edit draft) }
       })
     }
-  })
 
-  if not app.is_saving { sync_records(edit app) }
+    // The last try is made here, where a signal can't end the program before it has reported.
+    if not app.is_saving { sync_records(edit app) }
+    ended
+  })
 
   // If a signal stopped the program, it exits by that signal once main has returned.
   if received is some(signal) { Signals.exit_with_signal(signal) }
@@ -53,14 +55,20 @@ fn run_on_screen(edit app: App) -> ui.Ending {
 
 // Plays until the game ends, and returns the exit code.
 fn play(take app: App) -> u8 {
-  ending = run_on_screen(edit app) catch e {
-    return io.report(1, "meet-in-the-middle: can't use the terminal: {e}")
+  code = exit_code(run_on_screen(edit app)) catch e {
+    io.report(1, "meet-in-the-middle: can't use the terminal: {e}")
   }
 
-  match ending {
-    :quit => 0
-    :interrupted => 130  // as a shell reports Ctrl-C
+  if app.has_unsaved_record() {
+    Log.line("meet-in-the-middle: your new records weren't saved.")
   }
+
+  code
+}
+
+table exit_code(ending: ui.Ending) -> u8 {
+  :quit        => 0
+  :interrupted => 130  // as a shell reports Ctrl-C
 }
 
 pub fn main() -> u8 {

@@ -249,6 +249,7 @@ test "the list warns from the start if the file is there and the disk is full" {
 
 test "if the disk fills during play, the verdict warns, and so does quitting unless room is made" {
   run_as_written()
+  sim.set_max_delay(0ms)  // The first save has to be over before the disk fills.
   set_records_file(blank_records)
   is_room_made = each(false, true)
   Stdin.after(10ms, " ")
@@ -284,6 +285,24 @@ test "Ctrl-C during the drive says that a damaged file didn't get the new stars"
   expect Log.lines == [farewell] and io.read_text(records_path) == "\{"
 }
 
+test "a record that another copy has matched isn't lost, even if this one can't save" {
+  run_as_written()
+  set_records_file("\{")
+  (stars, is_lost) = each((2, true), (3, false))
+  Stdin.after(0s, " ")
+  Stdin.after(2s, "q")
+  _ = tasks.all(
+    () => play(App.about_to_close(is_on_road: false)),
+    () => {
+      _ = tasks.sleep(1s)
+      io.save(records_path, "\{\"stars\":[{stars},0,0,0,0],\"score\":505,\"legs\":1}")
+      Fs.free_bytes = 0
+    },
+  )
+
+  expect Log.lines == if is_lost { [farewell] } else { [] }
+}
+
 type Trouble = full_disk | damaged_file | read_only_file
 type WayOut = q | ctrl_c | sigterm
 
@@ -292,6 +311,7 @@ type WayOut = q | ctrl_c | sigterm
 test "however saving fails and the game ends, it speaks up exactly if a new record was lost" {
   run_as_written()
   set_time_limit(120s)
+  sim.set_max_delay(0ms)  // The first save has to be over before the trouble starts or ends.
   set_records_file(`{"stars":[1,2,0,0,0],"score":0,"legs":0}`)
   (is_on_road, closes) = each((false, true), (true, true), (true, false))
   trouble = each(Trouble.all)

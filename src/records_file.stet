@@ -1,12 +1,17 @@
 // The file that keeps the records. Any number of copies of the game may share it.
+import file_changes
 import file_details
 import io
 import json
 import settings
 import ./records { Records, covers, no_records }
+import ./road { legs }
 
 // The screen stands still during a save, so it doesn't wait long for another copy's.
 const time_to_wait = 2s
+
+// No records take more room than these.
+const longest = Records { stars: [3; 5], score: Int.max_value(), legs }
 
 fn folder() -> Path {
   settings.path("XDG_STATE_HOME/meet-in-the-middle")
@@ -30,9 +35,16 @@ pub fn load() -> Records {
 pub fn save(mine: Records) {
   io.make_folders(folder())
   io.update(file(), wait: time_to_wait, contents => with_records(contents, mine).into_bytes())
+  check_writable()
+}
 
-  // An update that changes nothing doesn't notice that the file is read-only.
+// An update that changes nothing writes nothing, so it notices neither a read-only file nor a full
+// disk.
+fn check_writable() {
   _ = io.open_to_write(file(), create: false)
+  trial = file_changes.create_unnamed(folder())
+  trial.add(json.encode(longest))
+  trial.sync()
 }
 
 fn with_records(contents: [u8]?, mine: Records) -> Text {

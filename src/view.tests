@@ -1065,6 +1065,50 @@ test "the list has room for its warning in the smallest window" {
   expect player.shows(["╭", "Records aren't being saved.", "╰"])
 }
 
+test "every verdict warns while the last save has failed, and hides nothing for it" {
+  set_time_limit(120s)
+  var player = Player.new((min_columns, min_rows))
+  (is_on_road, work) = each(
+    (false, Work.aim),
+    (false, Work.droop),
+    (false, Work.wait),
+    (true, Work.aim),
+    (true, Work.droop),
+    (true, Work.wait),
+  )
+
+  player.press(if is_on_road { left + " " } else { " " })
+  if is_on_road and each(false, true) {
+    player.app.travel_to(15)
+    if work is not :aim {
+      for _ in 0..5 { player.app.work(:fall) }
+    }
+  }
+
+  player.app.work(work)
+  player.skip_until(now => now.phase is :over)
+  before = player.screen()
+  player.app.end_sync(is_saving: false)
+
+  // The card's last row gives way to the warning, and comes again below it.
+  after = player.screen()
+  (was, now) = (before.lines(), after.lines())
+  bottom = was.find_where(line => line.contains("╰")) else panic("there's no card")
+  expect now[..bottom] == was[..bottom] and now[bottom + 2..] == was[bottom + 2..]
+  expect now[bottom].contains("Records aren't being saved.") and now[bottom + 1].contains("╰")
+  expect boards(after) == boards(before) and after.contains("████▙▖") == before.contains("████▙▖")
+
+  player.app.end_sync(is_saving: true)
+  expect player.screen() == before
+}
+
+test "the first leg's verdict has its gains and the warning in the smallest window" {
+  var player = Player.after_first_leg()
+  player.app.end_sync(is_saving: false)
+  player.skip_until(now => now.phase is :over)
+  expect player.shows(["You gain 505 points and a spare.", "Records aren't being saved."])
+}
+
 test "a record that another copy sets counts for the next road, and not for this one" {
   is_before_road = each(true, false)
   var player = Player.after((edit app) => {
