@@ -1426,3 +1426,42 @@ fn Player.work_after_a_second(edit self, work: Work) {
   for _ in 0..40 { @app.tick() }
   @app.work(work)
 }
+
+test "r does nothing on a leg until a segment has been let go, so a slip pays for one rebuild" {
+  var player = Player.on_second_leg()
+  expect player.help() == "space fix the segment  p pause  escape sites  q quit"
+  expect player.ignores("r")
+  player.app.place_well(2)
+  gap = each(0ms, 125ms)
+  for _ in 0..3 {
+    player.press("r")
+    player.wait(gap)
+  }
+
+  expect player.shows(["Supply 14 ", " 3 spare"])
+  player.press("p")
+  expect player.help() == "p resume  escape sites  q quit" and player.ignores("r")
+  expect player.shows(["Paused", " 3 spare"])
+}
+
+test "r rebuilds after a fall, and on a verdict with nothing let go" {
+  var player = Player.on_second_leg()
+  player.drop_segments(1)
+  player.press("r")
+  expect player.shows(["Supply 13 ", " 2 spare"])
+  player.skip_until(now => after_tick(now).phase is :over)
+  player.session.advance(tick_time)
+  player.press("r")
+  expect player.shows(["THE STORM IS HERE", " 2 spare"])
+  expect player.help() == "enter rebuild  r rebuild  escape sites  q quit"
+  player.press("r")
+  expect player.shows(["Leg 2 of 15", "Supply 11 ", " 0 spare", "Storm in 1:10"])
+}
+
+test "a site by itself restarts with nothing let go" {
+  var player = Player.watching(30)
+  if each(false, true) { player.press("p") }
+  expect player.help().contains("r restart")
+  player.press("r")
+  expect player.app.game.time == 0s and player.app.mode is :playing
+}
