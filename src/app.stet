@@ -98,6 +98,11 @@ pub type App {
     }
   }
 
+  // No spare is spent on an attempt until a segment has been let go in it, or it has had a verdict.
+  claim every method except [begin, start, choose] {
+    if is_untouched(old @game) and is_untouched(@game) { @road == old @road }
+  }
+
   // Nothing moves while a question is up, and only leaving can cost anything. That goes for a
   // restart too.
   claim every method except [begin, start, choose] {
@@ -125,6 +130,10 @@ pub type App {
   }
 
 spec fn is_stopped(mode: Mode) -> Bool { mode is :paused | :asking(_, _) }
+
+spec fn is_untouched(game: Game) -> Bool {
+  is_unstarted(game.bridge, game.bridge.site, game.bridge.terms) and game.phase is not :over
+}
 
 // Whether a press counts, when the screen shows `seen`.
 spec fn takes_press(app: App, seen: Game) -> Bool {
