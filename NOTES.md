@@ -26,6 +26,7 @@
 13. Being asked never changes my leg, my score, my spares or my bridge.
 14. The game never ends with a new record of mine unsaved without telling me, unless it's killed
     outright or the terminal is gone.
+15. I never pay for a second rebuild unless I've let go a segment or had a verdict since the first.
 
 ## Other rules that a player would notice
 - A segment is 5 m long. A joint that carries n segments sags by the site's flex times n², in mm/m.
@@ -69,8 +70,10 @@
 - A closed bridge scores 100 a star, and 5 for each second that the storm's clock shows, which
   rounds up. Three stars earn a spare, unless 6 are in hand. Leg 15 adds 100 for each spare in hand,
   counting one that it earns. The header shows all of that from the closing press.
-- r rebuilds a leg that hasn't closed for 2 spares, and so does Enter on its verdict. A rebuild ends
-  a pause. With fewer than 2 spares, or once the leg has closed, r does nothing and isn't listed.
+- r rebuilds a leg that hasn't closed for 2 spares, once a segment has been let go in this attempt,
+  fixed or fallen, or its verdict is up. So does Enter on that verdict. A rebuild ends a pause. Before
+  then, with fewer than 2 spares, or once the leg has closed, r does nothing and isn't listed. A site
+  by itself restarts for free at any time.
 - The road ends when leg 15 closes, or a leg fails with fewer than 2 spares in hand. Enter and r
   start a new one only on its last verdict.
 - Every verdict on the road says what was gained, or what a rebuild would cost.

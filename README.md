@@ -40,8 +40,9 @@ The second lap has 75% of each site's tolerances and the third 50%, and neither 
 - A closed bridge scores **100 a star, and 5 for each second** on the storm's clock. Three stars also
   earn a spare, unless you have 6. Closing leg 15 adds 100 for each spare that you then have.
 - Enter on a closed leg's verdict starts the next leg.
-- **A rebuild costs 2 spares**, and gives you a fresh clock. Press Enter after a miss or the storm, or
-  r at any point before the leg closes. You get the old bridge's segments back, but not fallen ones.
+- **A rebuild costs 2 spares**, and gives you a fresh clock. Press Enter or r after a miss or the
+  storm. r also works sooner, once you've let a segment go, so a second tap costs nothing. You get
+  the old bridge's segments back, but not fallen ones.
 - With fewer than 2 spares, a miss or the storm ends the road. Running out of segments always does.
   Enter or r then starts a new one.
 - From the press that closes leg 1 until the road's last verdict, **Escape and q ask first**:
@@ -112,8 +113,10 @@ step of the game, and the question is "Abandon the road?".
   The press that closes a leg scores it, and earns its spare, exactly as above.
 - Until you leave a road or it has ended, nothing else gives a spare or a point, no leg is skipped,
   and none is scored twice.
-- A restart rebuilds a leg exactly when it hasn't closed, you have 2 spares or more, and the question
-  isn't up. On the last verdict it starts a new road. Otherwise it changes nothing.
+- A restart rebuilds a leg exactly when it hasn't closed, you have 2 spares or more, you've let a
+  segment go in this attempt or its verdict is up, and the question isn't. On the last verdict it
+  starts a new road. Otherwise it changes nothing.
+- No spare is spent on an attempt until you've let a segment go in it or it has come to a verdict.
 - Leaving a road needs the question exactly when leg 1 has closed and the last verdict isn't up.
   Ctrl-C, signals and q in a window that's too small skip that check.
 - The question stops the game as it was, even if a tick arrives with it. Nothing moves while it's up,

@@ -278,7 +278,7 @@ pub fn App.can_restart(self, seen: Game) -> Bool {
   if @mode is :choosing | :asking(_, _) { return false }
   road = @road else return true
   match road.next_step() {
-    :rebuild => true
+    :rebuild => seen.last_release is not none or @is_on_verdict(seen)
     :next_leg => false
     :new_road => @is_on_verdict(seen)
   }
@@ -287,10 +287,11 @@ pub fn App.can_restart(self, seen: Game) -> Bool {
 // Restarts a site. On the road it pays for a rebuild, or starts a new road from the last verdict.
 pub fn App.restart_at(edit self, now: Duration) {
   spec is_on_verdict = old @mode is :playing and (old self).game_on_screen(now).phase is :over
+  spec has_let_go = old @game.bridge.left.joints.size > 0 or old @game.bridge.lost > 0
   claim if old @mode is :choosing | :asking(_, _) {
     identical(self, old self)
   } else if old @road is some(before) {
-    if (before.award is none and before.spares >= 2)
+    if (before.award is none and before.spares >= 2 and (has_let_go or is_on_verdict))
         or (is_last_attempt(before) and is_on_verdict) {
       @road is some(after) and is_step(before, after) and has_just_begun(self)
     } else {

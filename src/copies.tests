@@ -143,7 +143,12 @@ test "a road has to beat what another copy saved before it began" with scenarios
     window.press(left + " ", "fix the segment")
     window.build(:creek)
     window.press("", "Truck:")
-    window.press("\r\rrr", "1 spare")
+    window.press("\r\r", "Leg 2 of 15")
+    for spares in [3, 1] {
+      window.press("", "Aim high: this")
+      window.press(" r", "{spares} spare")
+    }
+
     wait(70s)
     window.press("", "THE ROAD ENDS")
     expect not window.screen().contains("New record!")

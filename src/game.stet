@@ -36,6 +36,7 @@ pub type Game {
 }
   claim if @phase is :swinging { @bridge.is_building() }
   claim if @phase is :driving { @bridge.still_needed() == 0 }
+  claim (@last_release is none) == is_unstarted(@bridge, @bridge.site, @bridge.terms)
 
   // The storm stops unfinished work when its time is up, and never sooner. It spares a bridge
   // that's finished.

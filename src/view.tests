@@ -1131,6 +1131,7 @@ type Ledger {
   fallen: Int = 0,
   rebuilds: Int = 0,
   is_closed: Bool = false,
+  has_let_go: Bool = false,  // In this attempt.
 }
 
 fn Ledger.spares(self) -> Int { 4 + @earned - @fallen - 2 * @rebuilds }
@@ -1141,6 +1142,7 @@ fn Ledger.ends_here(self) -> Bool {
 
 fn Ledger.count_work(edit self, before: Bridge, after: Bridge, seconds: Int) {
   @fallen += after.lost - before.lost
+  if after.supply < before.supply { @has_let_go = true }
   if @is_closed or after.status() is not :closed { return }
   @is_closed = true
   @score += 100 * truck.stars(after) + 5 * seconds
@@ -1148,13 +1150,18 @@ fn Ledger.count_work(edit self, before: Bridge, after: Bridge, seconds: Int) {
   if @leg == 15 { @score += 100 * @spares() }
 }
 
+fn Ledger.takes_r(self, is_on_verdict: Bool) -> Bool {
+  if @ends_here() { is_on_verdict } else { not @is_closed and (@has_let_go or is_on_verdict) }
+}
+
 fn Ledger.press(edit self, key: Str, is_on_verdict: Bool) {
-  if not (key == "r" or (key == "\r" and is_on_verdict)) { return }
+  if not ((key == "r" and @takes_r(is_on_verdict)) or (key == "\r" and is_on_verdict)) { return }
+  @has_let_go = false
   if @ends_here() {
-    if is_on_verdict { self = Ledger {} }
+    self = Ledger {}
   } else if not @is_closed {
     @rebuilds += 1
-  } else if key == "\r" {
+  } else {
     (@leg, @is_closed) = (@leg + 1, false)
   }
 }
@@ -1200,8 +1207,7 @@ test "whatever is pressed on the road, the header agrees with a ledger" (
     ledger.count_work(before, player.app.game.bridge, player.app.game.seconds_left())
     expect player.shows(["THE ROAD"]) == (is_on_verdict and ledger.ends_here())
 
-    r_works = if ledger.ends_here() { is_on_verdict } else { not ledger.is_closed }
-    expect player.help().contains("  r ") == r_works
+    expect player.help().contains("  r ") == ledger.takes_r(is_on_verdict)
     if key is not :space { player.press(road_key(key)) }
     ledger.press(road_key(key), is_on_verdict)
     expect player.shows(["Leg {ledger.leg} of 15", " {max(ledger.spares(), 0)} spare "])
@@ -1215,6 +1221,13 @@ fn Player.on_second_leg() -> Player {
   player.skip_until(now => now.phase is :over)
   player.press("\r")
   player
+}
+
+fn Player.rebuild_twice(edit self) {
+  for _ in 0..2 {
+    @place_at(0)
+    @press("r")
+  }
 }
 
 // Whether the player has gone where `key` leads, which is Escape or q.
@@ -1322,7 +1335,7 @@ test "Escape and q ask until the road's last verdict is up, and then act at once
   set_time_limit(120s)
   var player = Player.on_second_leg()
   ending = each(game.Ending.storm, :short, :missed, :closed)
-  if ending is not :closed { player.press("rr") }
+  if ending is not :closed { player.rebuild_twice() }
   match ending {
     :storm => expect player.shows([" 1 spare"])
     :short => player.drop_segments(2)
@@ -1355,7 +1368,7 @@ fn boards(screen: Str) -> Text {
 
 test "a pause that came just before the last verdict doesn't skip the question" {
   var player = Player.on_second_leg()
-  player.press("rr")
+  player.rebuild_twice()
   player.skip_until(now => after_tick(now).phase is :over)
   player.session.advance(tick_time)
   player.press("p")

@@ -59,8 +59,10 @@ fn main() {
   wait_for(terminal, edit screen, "1. Miller's Creek  ★★☆")
   terminal.add("\x1b[D".bytes)
   wait_for(terminal, edit screen, "Best score 505.")
-  terminal.add(" r".bytes)
-  wait_for(terminal, edit screen, "Supply 10 ")
+  terminal.add(" ".bytes)
+  wait_for(terminal, edit screen, "r rebuild", held_keys: " ")
+  terminal.add("rr".bytes)
+  wait_for(terminal, edit screen, "Supply 10 ■■■■■■■■□□ 2 spare")
   terminal.add("q".bytes)
 
   // Read to the end, since it can't end while the terminal's buffer is full.
