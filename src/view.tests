@@ -1478,3 +1478,29 @@ test "a site by itself restarts with nothing let go" {
   player.press("r")
   expect player.app.game.time == 0s and player.app.mode is :playing
 }
+
+test "a pause stops on the angle that was drawn, even if the next frame is overdue" {
+  var player = Player.watching(29)
+  seen = player.reading("Angle")
+  before = copy player.app.game
+  player.session.advance(tick_time)
+  player.press("p")
+  expect player.shows(["Paused"]) and player.reading("Angle") == seen
+  player.press("p")
+  player.wait(tick_time)
+  expect player.reading("Angle") == after_tick(before).crane.angle
+}
+
+test "a pause on the last frame before the storm holds it off" {
+  var player = Player.new()
+  player.press(left + left + " ")
+  player.skip_until(now => now.time_left() == tick_time)
+  seen = player.reading("Angle") else panic("no angle is shown")
+  player.session.advance(tick_time)
+  player.press("p")
+  expect player.shows(["Thunder Gorge", "The storm will wait.", "Storm in 0:01"])
+  expect player.reading("Angle") == seen
+  player.press("p")
+  player.wait(tick_time)
+  expect player.shows(["THE STORM IS HERE"])
+}
