@@ -429,13 +429,17 @@ test "a key that comes with an overdue tick does what it did just before, whatev
   var late = Player { app: early.app, session: ui.Session.new((80, 24)) }
   _ = late.screen()
 
-  key = each(" ", "\r", "p", "r", escape)
-  early.press(key)
+  keys = each(" ", "\r", "p", "r", escape, " p", "p ", "ppp", "\rp")
+  early.press(keys)
   early.wait(tick_time)
   late.session.advance(tick_time)
-  late.press(key)
+  late.press(keys)
   expect late.app.mode == early.app.mode and late.app.game.bridge == early.app.game.bridge
-  if early.app.mode is :playing { expect late.app.game.phase == early.app.game.phase }
+  if early.app.mode is :playing {
+    expect late.app.game.phase == early.app.game.phase
+  } else {
+    expect late.screen() == early.screen()
+  }
 }
 
 test "the last row lists just the keys that do something" {
@@ -677,10 +681,10 @@ fn Model.tick(edit self) {
   @locked = max(@locked - 1, 0)
 }
 
-// Space goes by the frame before the tick, and a pause begins after it.
+// Every key goes by the frame before the tick, and a pause stops on that frame.
 fn Model.press(edit self, keys: Str, is_with_tick: Bool) {
   if keys.starts_with(" ") and not @is_paused and @locked == 0 { @game.release() }
-  if is_with_tick { @tick() }
+  if is_with_tick and not keys.contains("p") { @tick() }
   for _ in 0..keys.count("p") {
     if @is_paused { @locked = 40 }
     @is_paused = not @is_paused
