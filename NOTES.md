@@ -49,7 +49,8 @@
 - While a segment swings within that second, even the last one, the advice line reads "Steady...
   Space works again in a moment." Space lets go on the first frame without that message, and never
   on a frame with it. A Space that follows a resume does nothing, even before the message is drawn.
-- A pause leaves the picture, the gauges and the advice line as they were, "Steady..." included.
+- A pause stops on the last frame that was drawn, even if the next is overdue, and resumes from there.
+  It leaves the picture, the gauges and the advice line as they were, "Steady..." included.
 - The ▼ is at an angle from which the bridge can still be closed, whenever there is one.
 - The storm is a time limit, and wind on the crane. It never moves an arm.
 - The storm's clock runs while an arm settles, and stops once the last segment is fixed.

@@ -81,7 +81,8 @@ step of the game, and the question is "Abandon the road?".
 - No segment is let go until the game's clock has run a full second since the last resume. A press
   before then changes nothing at all. Outside that second, a pause and the question, a press always
   lets a swinging segment go.
-- Pausing and resuming leave the swing, the storm's clock and the bridge alone.
+- A pause stops the game as it was, even if a tick arrives with it. Resuming leaves the swing, the
+  storm's clock and the bridge alone.
 - Letting go of a swinging segment takes exactly one from the supply. If the bolts reach that far,
   it's fixed at the crane's angle, on the arm whose turn it is, and the other arm is left alone.
   Otherwise it falls, and neither arm changes. A press at any other time leaves the bridge and the
@@ -139,9 +140,8 @@ step of the game, and the question is "Abandon the road?".
 - **At the keys.** Which key pauses, restarts, leaves or lets go is only tested. So is that Escape
   and q go through the question, and that only y then abandons the road.
 - **At the timer.** It's only tested that ticks arrive, that they wait for a stalled terminal, and
-  that a press made while a tick is overdue arrives together with it. So is that a suspend, a small
-  window or a stall doesn't count as a pause. Nothing covers frames that were sent and not yet shown,
-  or which frame a pause stops on when a tick is overdue.
+  that a key pressed while a tick is overdue arrives together with it. So is that a suspend, a small
+  window or a stall doesn't count as a pause. Nothing covers frames that were sent and not yet shown.
 - **At the file.** It's only tested that saved records are loaded, that a save is made when it's asked
   for, that a damaged file is left alone, and that no saved record is lost to a kill, a power cut, a
   failing disk or another copy. So are the warning in the list and on a verdict, and that a save

@@ -318,15 +318,28 @@ pub fn App.go_on(edit self) {
   if @game.ending() == :closed { @choose(1) } else { @start() }
 }
 
-pub fn App.toggle_pause(edit self) {
-  claim identical(@game, old @game)
+// Goes back to the last frame, which a tick that the player hasn't seen may have moved on from.
+fn App.take_back_unseen(edit self, now: Duration) {
+  if @mode is :playing { @game = @game_on_screen(now) }
+  @last_tick = none
+}
 
-  if @mode is :paused { @resumed_at = @game.time }
-  @mode = match @mode {
-    :playing => :paused
-    :paused => :playing
-    :choosing | :asking(_, _) => @mode
+pub fn App.pause_at(edit self, now: Duration) {
+  claim if old @mode is :playing {
+    @mode is :paused and identical(@game, (old self).game_on_screen(now))
+  } else {
+    identical(self, old self)
   }
+
+  if @mode is not :playing { return }
+  @take_back_unseen(now)
+  @mode = :paused
+}
+
+pub fn App.resume(edit self) {
+  claim if old @mode is :paused { @mode is :playing } else { identical(self, old self) }
+
+  if @mode is :paused { (@mode, @resumed_at) = (:playing, @game.time) }
 }
 
 // Whether leaving needs a question first, when the screen shows `seen`.
@@ -360,9 +373,7 @@ pub fn App.ask_at(edit self, exit: Exit, now: Duration) -> Bool {
   if @mode is :asking(_, _) { return true }
   if not @has_road_to_lose(@game_on_screen(now)) { return false }
 
-  // A tick that the player hasn't seen is taken back, since it may have brought the storm.
-  if @mode is :playing { @game = @game_on_screen(now) }
-  @last_tick = none
+  @take_back_unseen(now)
   @mode = :asking(exit, was_paused: @mode is :paused)
   true
 }
@@ -377,7 +388,7 @@ pub fn App.stay(edit self) {
 
   :asking(_, was_paused) = @mode else return
   @mode = :paused
-  if not was_paused { @toggle_pause() }
+  if not was_paused { @resume() }
 }
 
 pub fn App.release(edit self) {

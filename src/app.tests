@@ -31,7 +31,7 @@ test "nothing moves before the start or during a pause" {
   expect app.game.time == 0s
   app.start()
   while app.game.phase is not :swinging { app.tick() }
-  app.toggle_pause()
+  app.pause_at(0s)
   before = copy app.game
   app.tick()
   app.release()

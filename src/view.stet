@@ -66,7 +66,7 @@ fn handle_keys(edit app: App) {
   match app.mode {
     :choosing => handle_menu_keys(edit app)
     :playing => handle_game_keys(edit app)
-    :paused => if ui.is_pressed(:char('p'), help: "resume") { app.toggle_pause() }
+    :paused => if ui.is_pressed(:char('p'), help: "resume") { app.resume() }
     :asking(exit, _) => return handle_answer_keys(edit app, exit)
   }
 
@@ -112,9 +112,7 @@ fn handle_game_keys(edit app: App) {
   (space_help, p_help, enter_help) = key_help(app)
   seen = app.game_on_screen(now).phase
   if ui.is_pressed(:char(' '), help: space_help) { app.release_at(now) }
-  if ui.is_pressed(:char('p'), help: p_help) and seen is :settling | :swinging {
-    app.toggle_pause()
-  }
+  if ui.is_pressed(:char('p'), help: p_help) and seen is :settling | :swinging { app.pause_at(now) }
 
   if ui.is_pressed(:enter, help: enter_help) {
     match seen {

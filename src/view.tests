@@ -805,6 +805,7 @@ test "a key that comes with an overdue tick can't dismiss the road's last verdic
   if keys == "p" {
     expect player.ignores("r")
     player.press("p")
+    player.wait(tick_time)
   }
 
   expect player.shows(["The gap still needs 8 segments."])
