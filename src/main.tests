@@ -359,3 +359,45 @@ fn cause(trouble: Trouble, from: Duration, until: Duration) {
     :read_only_file => file_details.chmod(records_path, 0o644)
   }
 }
+
+// The truck is setting out over leg 2, whose tips have missed with 1 spare in hand.
+fn App.on_last_drive() -> App {
+  var app = App.about_to_close(is_on_road: true)
+  app.release()
+  while app.game.phase is not :over { app.tick() }
+  app.go_on()
+  for count in [1, 1, 11] {
+    app.restart_at(0s)
+    for _ in 0..count {
+      while app.game.phase is not :swinging { app.tick() }
+      app.release()
+    }
+  }
+
+  while app.game.phase is not :driving { app.tick() }
+  app
+}
+
+test "two presses of Enter on a frozen screen leave the road's last verdict up" {
+  run_as_written()
+  Stdin.after(2500ms, "\r")
+  Stdin.after(3s, "\r")
+  Stdin.after(6s, "\x03")
+  with Stdout = Stall.new(500ms, 3s) { expect play(App.on_last_drive()) == 130 }
+  expect last_screen().contains("THE ROAD ENDS") and last_screen().contains("1 leg closed, for")
+  expect last_screen().contains("I'm across")
+}
+
+test "Enter and q on a frozen screen ask, and the road still comes to its verdict" {
+  run_as_written()
+  Stdin.after(2500ms, "\r")
+  Stdin.after(3s, "q")
+  Stdin.after(5s, "n")
+  Stdin.after(15s, "\x03")
+  stall = Stall.new(500ms, 3s)
+  (exit_code, seen) =
+    tasks.all(() => with Stdout = stall { play(App.on_last_drive()) }, () => screen_after(4s))
+
+  expect exit_code == 130 and seen.contains("Abandon the road?")
+  expect last_screen().contains("THE ROAD ENDS")
+}
