@@ -401,3 +401,29 @@ test "Enter and q on a frozen screen ask, and the road still comes to its verdic
   expect exit_code == 130 and seen.contains("Abandon the road?")
   expect last_screen().contains("THE ROAD ENDS")
 }
+
+// The verdict comes by a tick at 25 ms, or by an Enter at 10 ms. The frame that stalls is either
+// the one before it or its own.
+test "wherever the terminal stalls, no key that's typed meanwhile gets past the verdict" {
+  run_as_written()
+  set_time_limit(120s)
+  sim.set_max_delay(0ms)  // The stall has to catch just that frame.
+  var app = App.on_last_drive()
+  if each(true, false) {
+    Stdin.after(10ms, "\r")
+  } else {
+    while app.game.phase_time < 7125ms { app.tick() }
+  }
+
+  stall = Stall.new(each(0ms, 5ms), each(200ms, 2s))
+  (keys, asks) =
+    each(("\r".repeat(4200), false), ("r\rr", false), ("\rqn\rq", true), ("\r\x1b", true))
+
+  Stdin.after(100ms, keys)
+  if asks { Stdin.after(3s, "n\r") }
+  Stdin.after(4s, "q")
+  (exit_code, seen) = tasks.all(() => with Stdout = stall { play(app) }, () => screen_after(2500ms))
+
+  expect seen.contains("Abandon the road?") == asks
+  expect exit_code == 0 and last_screen().contains("THE ROAD ENDS")
+}

@@ -1509,3 +1509,99 @@ test "a pause on the last frame before the storm holds it off" {
   player.wait(tick_time)
   expect player.shows(["THE STORM IS HERE"])
 }
+
+type Place = site | first_leg | last_spare
+
+table AnyKey | typed: Str {
+  space      | " "
+  enter      | "\r"
+  p          | "p"
+  r          | "r"
+  escape     | "\x1b"
+  q          | "q"
+  y          | "y"
+  n          | "n"
+}
+
+fn Player.at(place: Place) -> Player {
+  var player = Player.new((min_columns, min_rows))
+  player.press(if place is :site { " " } else { left + " " })
+  if place is :last_spare {
+    player.app.travel_to(2)
+    player.rebuild_twice()
+  }
+
+  player
+}
+
+// Plays on until the next tick would bring this verdict.
+fn Player.approach(edit self, ending: game.Ending) {
+  match ending {
+    :closed => @app.work(:aim)
+    :missed => @app.work(:droop)
+    :short => while @app.game.bridge.is_building() { @app.work(:fall) }
+    :storm => {}
+  }
+
+  @skip_until(now => after_tick(now).phase is :over)
+}
+
+fn Player.twin(self) -> Player {
+  var twin = Player { app: @app, session: ui.Session.new((min_columns, min_rows)) }
+  _ = twin.screen()
+  twin
+}
+
+// `rushed` gets all the keys at once, after an Enter or a tick that brings the verdict. `calm` gets
+// them one at a time, and nothing brings its verdict.
+fn expect_keys_to_come_first(start: Player, is_with_tick: Bool, keys: [AnyKey]) {
+  var rushed = start.twin(), calm = start.twin()
+  if is_with_tick { rushed.session.advance(tick_time) } else { rushed.session.send_keys("\r") }
+  for key in keys {
+    rushed.session.send_keys(key.typed)
+    skips = key is :enter and calm.help().contains("skip the drive")
+    if not skips and not calm.session.has_quit() { calm.press(key.typed) }
+  }
+
+  screen = rushed.screen()
+  expect rushed.session.has_quit() == calm.session.has_quit() and rushed.app.mode == calm.app.mode
+  expect rushed.app.road == calm.app.road and rushed.app.game.bridge == calm.app.game.bridge
+  if calm.app.mode is not :playing { expect screen == calm.screen() }
+}
+
+test "until a verdict has been drawn, any two keys do what they would have done before it" {
+  set_time_limit(120s)
+  var player = Player.at(each(Place.all))
+  player.approach(each(game.Ending.all))
+  is_with_tick = player.app.game.phase is not :driving or each(true, false)
+  for first in AnyKey.all {
+    for second in AnyKey.all {
+      expect_keys_to_come_first(player, is_with_tick, [first, second])
+    }
+  }
+}
+
+test "until a verdict has been drawn, so does any longer run of keys" (
+  place: Place,
+  ending: game.Ending,
+  is_with_tick: Bool,
+  keys: [AnyKey; 8],
+) {
+  set_time_limit(120s)
+  var player = Player.at(place)
+  player.approach(ending)
+  expect_keys_to_come_first(player, is_with_tick, keys)
+}
+
+test "a verdict that came as the window shrank isn't dismissed before it's drawn" {
+  var player = Player.at(each(Place.all))
+  player.approach(:missed)
+  player.app.tick()
+  player.session.resize((60, 20))
+  expect player.shows(["at least 76 by 22"])
+  player.session.resize((min_columns, min_rows))
+  player.press("\r")
+  expect player.shows(["THE TIPS MISSED"])
+  player.press("\r")
+  expect not player.shows(["THE TIPS MISSED"])
+}
