@@ -1,8 +1,9 @@
 # Notes
 
 ## Open questions
-- Should Space wait a second after "Abandon the road?" is taken away, as it does after p? The road
-  "resumes", so rule 8 is taken to apply. Otherwise Escape, n and Space would fix a frozen angle.
+- If the terminal stalls on the very frame that brings the storm, should a Space typed meanwhile
+  count? That verdict is taken as not yet drawn, nor "sent" under rule 6, so Space fixes the angle of
+  the frame before. Any other frame that stalls counts as sent.
 
 ## Rules that must always hold
 1. Once I've fixed a segment, its joint never changes.
@@ -27,6 +28,7 @@
 14. The game never ends with a new record of mine unsaved without telling me, unless it's killed
     outright or the terminal is gone.
 15. I never pay for a second rebuild unless I've let go a segment or had a verdict since the first.
+16. No verdict is dismissed before it has been drawn.
 
 ## Other rules that a player would notice
 - A segment is 5 m long. A joint that carries n segments sags by the site's flex times n², in mm/m.
@@ -58,6 +60,11 @@
   can't keep up it slows down, and skips nothing. A key that comes while a frame is overdue applies
   to the last frame that was drawn, even if the overdue one would bring the storm. While the
   terminal takes no output at all, q waits too.
+- Until a verdict has been drawn, keys do what they would have done before it, however many come.
+  Enter only skips the drive. A key that restarts, rebuilds or leaves during play still does so.
+- A verdict has been drawn once the terminal has taken a frame with it, in a window that's large
+  enough. After a stall, it takes another 100 ms, so that keys typed meanwhile come first.
+- A held Enter doesn't stop at a verdict that has been drawn.
 - Every site is open from the start. Stars count from the press that closes the bridge.
 - A missed verdict has a ✗ after each gap that's beyond its tolerance.
 - Heights are exaggerated in the picture, whose scale stays the same while the arms are aimed within
@@ -93,7 +100,8 @@
 - y goes to the list after Escape, and quits after q. n or Escape goes back to the play, the pause or
   the verdict that was there. No other key works or is listed. Without the card, y and n do nothing.
 - The question stops the game on the last frame that was drawn. So it's asked even if an overdue
-  frame would have brought the last verdict.
+  frame would have brought the last verdict. If Enter has skipped the drive and that hasn't been
+  drawn, the drive goes on after n.
 
 ### Records
 - The best stars, the best score and the most legs are each kept apart, and saved at the press that

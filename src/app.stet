@@ -36,10 +36,24 @@ pub type App {
   pub readonly is_saving: Bool = true,    // The last exchange worked.
   seeds: random.Rng,
   last_tick: Tick? = none,       // It's forgotten once anything else changes the game.
+  before_verdict: Game? = none,  // The game just before its verdict, until that has been drawn.
   resumed_at: Duration? = none,  // The game's own time at this attempt's last resume.
 }
   claim if @last_tick is some(tick) { tick.before.bridge == @game.bridge }
   claim if @last_tick is some(tick) and tick.before.phase is :over { @game.phase is :over }
+
+  // Only drawing a verdict makes it count as drawn, and no pause or question can hide it before
+  // then.
+  claim every method except [note_verdict_drawn] {
+    if has_drawn_verdict(self) { has_drawn_verdict(old self) }
+  }
+  claim if @before_verdict is some(before) {
+    @mode is :playing
+      and @game.phase is :over
+      and before.phase is not :over
+      and before.bridge == @game.bridge
+      and before.time <= @game.time
+  }
 
   // An attempt lasts until `begin` starts another. It keeps its joints, only a press changes its
   // bridge, and nothing at all happens to it during a pause or a question.
@@ -93,14 +107,14 @@ pub type App {
   // Until a road is left or has had its last verdict, nothing gets a spare back, skips a leg or
   // scores a bridge twice.
   claim every method except [begin, start, choose] {
-    if old @road is some(before) and not (is_last_attempt(before) and old @game.phase is :over) {
+    if old @road is some(before) and not (is_last_attempt(before) and has_drawn_verdict(old self)) {
       @road is some(after) and gives_nothing_free(before, after)
     }
   }
 
   // No spare is spent on an attempt until a segment has been let go in it, or it has had a verdict.
   claim every method except [begin, start, choose] {
-    if is_untouched(old @game) and is_untouched(@game) { @road == old @road }
+    if is_untouched(old self) and is_untouched(self) { @road == old @road }
   }
 
   // Nothing moves while a question is up, and only leaving can cost anything. That goes for a
@@ -131,8 +145,13 @@ pub type App {
 
 spec fn is_stopped(mode: Mode) -> Bool { mode is :paused | :asking(_, _) }
 
-spec fn is_untouched(game: Game) -> Bool {
-  is_unstarted(game.bridge, game.bridge.site, game.bridge.terms) and game.phase is not :over
+spec fn has_drawn_verdict(app: App) -> Bool {
+  app.game.phase is :over and app.before_verdict is none
+}
+
+spec fn is_untouched(app: App) -> Bool {
+  bridge = app.game.bridge
+  is_unstarted(bridge, bridge.site, bridge.terms) and not has_drawn_verdict(app)
 }
 
 // Whether a press counts, when the screen shows `seen`.
@@ -211,8 +230,14 @@ pub fn App.end_sync(edit self, is_saving: Bool) {
 
 // The game as it was drawn last, for a key that's delivered at `now`.
 pub fn App.game_on_screen(self, now: Duration) -> read Game {
+  claim if result.phase is :over { has_drawn_verdict(self) }
+
+  if @before_verdict is some(before) { return before }
   if @last_tick is some(tick) and tick.time == now { tick.before } else { @game }
 }
+
+// From now on, keys apply to the verdict.
+pub fn App.note_verdict_drawn(edit self) { @before_verdict = none }
 
 // Whether `game`, which is a moment of this attempt, is too soon after a resume to let go.
 pub fn App.is_steadying(self, game: Game) -> Bool {
@@ -252,6 +277,7 @@ fn App.begin(edit self, course: Course, mode: Mode) {
 
   @mode = mode
   @last_tick = none
+  @before_verdict = none
   @resumed_at = none
 }
 
@@ -271,7 +297,7 @@ pub fn App.start(edit self) {
 }
 
 // A pause or a question hides the verdict of `seen`.
-fn App.is_on_verdict(self, seen: Game) -> Bool { @mode is :playing and seen.phase is :over }
+pub fn App.is_on_verdict(self, seen: Game) -> Bool { @mode is :playing and seen.phase is :over }
 
 // Whether r works, when the screen shows `seen`.
 pub fn App.can_restart(self, seen: Game) -> Bool {
@@ -307,21 +333,22 @@ pub fn App.restart_at(edit self, now: Duration) {
 
 // Moves on from a verdict.
 pub fn App.go_on(edit self) {
-  claim if old @mode is not :playing or old @game.phase is not :over {
+  claim if old @mode is not :playing or not has_drawn_verdict(old self) {
     identical(self, old self)
   } else if old @road is some(before) {
     @road is some(after) and is_step(before, after) and has_just_begun(self)
   }
 
-  if @mode is not :playing or @game.phase is not :over { return }
+  if not @is_on_verdict(@game) or @before_verdict is not none { return }
   if @road is some(road) { return @begin(:road(road.after_step()), :playing) }
   if @game.ending() == :closed { @choose(1) } else { @start() }
 }
 
-// Goes back to the last frame, which a tick that the player hasn't seen may have moved on from.
+// Goes back to the last frame, from a tick or a skipped drive that the player hasn't seen.
 fn App.take_back_unseen(edit self, now: Duration) {
   if @mode is :playing { @game = @game_on_screen(now) }
   @last_tick = none
+  @before_verdict = none
 }
 
 pub fn App.pause_at(edit self, now: Duration) {
@@ -436,24 +463,24 @@ pub fn App.release_at(edit self, now: Duration) {
     (old self).game_on_screen(now).time_left(),
   )
 
-  if @is_steadying(@game_on_screen(now)) { return }
-  if @mode is :playing and @last_tick is some(tick) and tick.time == now {
-    @game = tick.before
-    @release()
-    @tick_at(now)
-  } else {
-    @release()
-  }
+  seen = @game_on_screen(now)
+  if @mode is not :playing or @is_steadying(seen) or seen.phase is not :swinging { return }
+
+  has_ticked = @game.time > seen.time
+  @take_back_unseen(now)
+  @release()
+  if has_ticked { @tick_at(now) }
 }
 
-pub fn App.skip_drive(edit self) {
-  if @mode is not :playing { return }
+pub fn App.skip_drive_at(edit self, now: Duration) {
+  if @mode is not :playing or @game_on_screen(now).phase is not :driving { return }
+  @take_back_unseen(now)
+  @before_verdict = @game
   @game.skip_drive()
-  @last_tick = none
 }
 
 pub fn App.tick_at(edit self, now: Duration) {
-  claim identical(@game_on_screen(now), old @game)
+  claim identical(@game_on_screen(now), old @before_verdict else old @game)
 
   before = @game
   @tick()
@@ -465,6 +492,8 @@ pub fn App.tick(edit self) {
   claim @game.time == old @game.time + if old @mode is :playing { game.tick_time } else { 0s }
 
   if @mode is not :playing { return }
+  before = @game
   @game.tick()
   @last_tick = none
+  if @game.phase is :over and before.phase is not :over { @before_verdict = before }
 }

@@ -98,7 +98,8 @@ test "a road's records outlive a kill, and each is raised by itself" with scenar
     wait(35s)
     second.build(:creek, wobble: 13)
     second.press("", "Truck:")
-    second.press("\r\r", "Leg 2 of 15")
+    second.press("\r", "THE TIPS MEET!")
+    second.press("\r", "Leg 2 of 15")
     wait(25s)
     second.build(:falls, wobble: 8)
     expect number_after(second.screen(), "Score") is some(lower) and lower < score
@@ -143,7 +144,8 @@ test "a road has to beat what another copy saved before it began" with scenarios
     window.press(left + " ", "fix the segment")
     window.build(:creek)
     window.press("", "Truck:")
-    window.press("\r\r", "Leg 2 of 15")
+    window.press("\r", "THE TIPS MEET!")
+    window.press("\r", "Leg 2 of 15")
     for spares in [3, 1] {
       window.press("", "Aim high: this")
       window.press(" r", "{spares} spare")

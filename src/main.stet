@@ -36,9 +36,12 @@ fn run_on_screen(edit app: App) -> ui.Ending {
   (ending, received) = terminal.full_screen(time_to_stop, screen => with ScreenIo = screen.io() {
     sync_records(edit app)
     options = ui.Options { uses_mouse: false, palette: support }
-    ended = with Output = Progress {}, ScreenIo = WatchedScreen {} {
+    ended = with Output = Progress.new(), ScreenIo = WatchedScreen {} {
       ui.run(edit app, options, (edit draft, edit provider) => with ui.View = edit provider {
-        view.show(edit draft, support, is_behind: Output.is_behind(Clock.monotonic()))
+        now = Clock.monotonic()
+        if Output.has_drawn_verdict(now) { draft.note_verdict_drawn() }
+        shows_verdict = view.show(edit draft, support, is_behind: Output.is_behind(now))
+        Output.end_pass(shows_verdict)
         if draft.is_sync_due { sync_records(edit draft) }
       })
     }

@@ -365,6 +365,7 @@ fn App.on_last_drive() -> App {
   var app = App.about_to_close(is_on_road: true)
   app.release()
   while app.game.phase is not :over { app.tick() }
+  app.note_verdict_drawn()
   app.go_on()
   for count in [1, 1, 11] {
     app.restart_at(0s)
@@ -400,6 +401,16 @@ test "Enter and q on a frozen screen ask, and the road still comes to its verdic
 
   expect exit_code == 130 and seen.contains("Abandon the road?")
   expect last_screen().contains("THE ROAD ENDS")
+}
+
+test "Enter goes on as soon as the verdict has been drawn, and a held one doesn't stop there" {
+  run_as_written()
+  sim.set_max_delay(0ms)
+  Stdin.after(510ms, "\r")
+  Stdin.after(510ms + each(1ms, 33ms), "\r")
+  Stdin.after(1s, "q")
+  expect play(App.on_last_drive()) == 0 and last_screen().contains("Leg 1 of 15")
+  expect Stdout.out.contains("THE ROAD ENDS")
 }
 
 // The verdict comes by a tick at 25 ms, or by an Enter at 10 ms. The frame that stalls is either

@@ -16,7 +16,9 @@ const min_rows = 22
 
 // This runs again after every key or timer, so the state changes only inside handlers.
 // `is_behind` says that the terminal hasn't taken the last frame yet, and the game waits for it.
-pub fn show(edit app: App, support: ColorSupport, is_behind: Bool) {
+// Returns whether a verdict is in view.
+pub fn show(edit app: App, support: ColorSupport, is_behind: Bool) -> Bool {
+  var shows_verdict = false
   ui.with_size((columns, rows) => {
     if columns < min_columns or rows < min_rows {
       // The game waits, since its timer isn't running.
@@ -24,12 +26,15 @@ pub fn show(edit app: App, support: ColorSupport, is_behind: Bool) {
       if ui.is_pressed(:char('q')) { ui.quit() }
     } else {
       show_game(app, support)
+      shows_verdict = app.is_on_verdict(app.game)
       handle_keys(edit app)
       if app.mode is :playing and ui.every("tick", tick_time) and not is_behind {
         app.tick_at(ui.elapsed())
       }
     }
   })
+
+  shows_verdict
 }
 
 fn show_game(app: App, support: ColorSupport) {
@@ -105,8 +110,8 @@ fn handle_menu_keys(edit app: App) {
   if ui.is_pressed(:right, help: "next site") { app.choose(1) }
 }
 
-// A key can come together with a tick that hasn't been drawn yet. So each one is listened for in
-// every phase, and does what it would have done on the last frame.
+// A key can come after a tick or a verdict that hasn't been drawn yet. So each one is listened for
+// in every phase, and does what it would have done on the last frame.
 fn handle_game_keys(edit app: App) {
   now = ui.elapsed()
   (space_help, p_help, enter_help) = key_help(app)
@@ -117,7 +122,7 @@ fn handle_game_keys(edit app: App) {
   if ui.is_pressed(:enter, help: enter_help) {
     match seen {
       :settling | :swinging => {}
-      :driving => app.skip_drive()
+      :driving => app.skip_drive_at(now)
       :over => app.go_on()
     }
   }

@@ -27,10 +27,12 @@ fn Player.new(size: (Int, Int) = (80, 24)) -> Player {
 fn Player.screen(edit self) -> Text {
   support = @support
   edit app = @app
+  var shows_verdict = false
   frame = @session.render((edit provider) => with ui.View = edit provider {
-    show(edit app, support, is_behind: false)
+    shows_verdict = show(edit app, support, is_behind: false)
   })
 
+  if shows_verdict { app.note_verdict_drawn() }
   @session.advance(1us)  // As on a real terminal, no two frames are drawn at the same instant.
   frame.text()
 }
@@ -864,6 +866,7 @@ fn App.travel_to(edit self, leg: Int) {
     @place_well(@site().span)
     expect @game.bridge.status() is :closed
     @wait_for_verdict()
+    @note_verdict_drawn()
     @go_on()
   }
 }
