@@ -1608,3 +1608,30 @@ test "a verdict that came as the window shrank isn't dismissed before it's drawn
   player.press("\r")
   expect not player.shows(["THE TIPS MISSED"])
 }
+
+test "the letters work with Caps Lock on, and the help keeps the small ones" {
+  var player = Player.on_second_leg()
+  player.skip_until(now => now.phase is :swinging)
+  player.press("P")
+  expect player.shows(["Paused"]) and player.help() == "p resume  escape sites  q quit"
+  player.press("P")
+  expect player.advice() == steady_advice
+  player.press("Q")
+  expect player.shows([question]) and player.help() == "y abandon and quit  n stay  escape stay"
+  player.press("N")
+  player.wait(1s)
+  player.place_at(0)
+  player.press("R")
+  expect player.shows(["Supply 14 ", " 3 spare"])
+
+  if each(true, false) {
+    player.press("Q")
+    player.press("Y")
+  } else {
+    player.session.resize((60, 20))
+    expect player.shows(["press q to quit"])
+    player.press("Q")
+  }
+
+  expect player.session.has_quit()
+}
