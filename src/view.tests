@@ -1635,3 +1635,40 @@ test "the letters work with Caps Lock on, and the help keeps the small ones" {
 
   expect player.session.has_quit()
 }
+
+type Scene = list | swing | pause | asked | drive | verdict | last_verdict | small_window
+
+fn Player.at_scene(scene: Scene) -> Player {
+  var player = Player.at(:first_leg)
+  player.app.travel_to(2)
+  player.app.place_well(1)
+  player.skip_until(now => now.phase is :swinging)
+  match scene {
+    :list => player.app.choose(0)
+    :swing | :small_window => {}
+    :pause => player.press("p")
+    :asked => player.press("q")
+    :drive => player.finish_arms(aims: false)
+    :verdict => player.skip_until(now => now.phase is :over)
+    :last_verdict => player.give_up()
+  }
+
+  player
+}
+
+test "on every screen, each capital does just what its small letter does" {
+  set_time_limit(120s)
+  scene = each(Scene.all)
+  start = Player.at_scene(scene)
+  for letter in "abcdefghijklmnopqrstuvwxyz".chars {
+    outcomes = [letter, letter.upper_ascii()].map(key => {
+      var player = start.twin()
+      if scene is :small_window { player.session.resize((60, 20)) }
+      _ = player.screen()
+      player.press("{key}")
+      (player.session.has_quit(), player.screen())
+    })
+
+    expect outcomes[0] == outcomes[1]
+  }
+}
