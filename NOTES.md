@@ -65,6 +65,7 @@
 - A verdict has been drawn once the terminal has taken a frame with it, in a window that's large
   enough. After a stall, it takes another 100 ms, so that keys typed meanwhile come first.
 - A held Enter doesn't stop at a verdict that has been drawn.
+- P, Q, R, Y and N do just what their small letters do, everywhere. The key help has the small ones.
 - Every site is open from the start. Stars count from the press that closes the bridge.
 - A missed verdict has a ✗ after each gap that's beyond its tolerance.
 - Heights are exaggerated in the picture, whose scale stays the same while the arms are aimed within

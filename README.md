@@ -19,6 +19,8 @@ It needs a UTF-8 terminal of at least 76 by 22, and looks best in 24-bit color.
 | p, r, Escape, q | Pause, restart, go back to the sites, quit |
 | y, n | Answer "Abandon the road?" |
 
+The letters work with Caps Lock on too.
+
 - The **dotted line** and the two **gap gauges** show how the arms will end up if you press now and
   every later segment is aimed exactly as high as it will sag. For the last segment they show just
   what you'll get. Both gaps have to be within their tolerance.

@@ -23,7 +23,7 @@ pub fn show(edit app: App, support: ColorSupport, is_behind: Bool) -> Bool {
     if columns < min_columns or rows < min_rows {
       // The game waits, since its timer isn't running.
       ui.text("Make the window at least {min_columns} by {min_rows}, or press q to quit.")
-      if ui.is_pressed(:char('q')) { ui.quit() }
+      if is_letter_pressed('q') { ui.quit() }
     } else {
       show_game(app, support)
       shows_verdict = app.is_on_verdict(app.game)
@@ -67,20 +67,25 @@ fn board(rows: Size, draw: fn(edit tui.Frame)) {
   })
 }
 
+// Takes the capital too, since Caps Lock may be on. The help lists only the small letter.
+fn is_letter_pressed(letter: Char, help: Str = "") -> Bool {
+  ui.is_pressed(:char(letter), help: help) or ui.is_pressed(:char(letter.upper_ascii()))
+}
+
 fn handle_keys(edit app: App) {
   match app.mode {
     :choosing => handle_menu_keys(edit app)
     :playing => handle_game_keys(edit app)
-    :paused => if ui.is_pressed(:char('p'), help: "resume") { app.resume() }
+    :paused => if is_letter_pressed('p', help: "resume") { app.resume() }
     :asking(exit, _) => return handle_answer_keys(edit app, exit)
   }
 
   if app.mode is not :choosing {
-    if ui.is_pressed(:char('r'), help: restart_help(app)) { app.restart_at(ui.elapsed()) }
+    if is_letter_pressed('r', help: restart_help(app)) { app.restart_at(ui.elapsed()) }
     if ui.is_pressed(:escape, help: "sites") { ask_or_leave(edit app, :list) }
   }
 
-  if ui.is_pressed(:char('q'), help: "quit") { ask_or_leave(edit app, :quit) }
+  if is_letter_pressed('q', help: "quit") { ask_or_leave(edit app, :quit) }
 }
 
 fn ask_or_leave(edit app: App, exit: Exit) {
@@ -95,8 +100,8 @@ fn leave(edit app: App, exit: Exit) {
 }
 
 fn handle_answer_keys(edit app: App, exit: Exit) {
-  if ui.is_pressed(:char('y'), help: abandon_help(exit)) { leave(edit app, exit) }
-  if ui.is_pressed(:char('n'), help: "stay") or ui.is_pressed(:escape, help: "stay") { app.stay() }
+  if is_letter_pressed('y', help: abandon_help(exit)) { leave(edit app, exit) }
+  if is_letter_pressed('n', help: "stay") or ui.is_pressed(:escape, help: "stay") { app.stay() }
 }
 
 table abandon_help(exit: Exit) -> Str {
@@ -117,7 +122,7 @@ fn handle_game_keys(edit app: App) {
   (space_help, p_help, enter_help) = key_help(app)
   seen = app.game_on_screen(now).phase
   if ui.is_pressed(:char(' '), help: space_help) { app.release_at(now) }
-  if ui.is_pressed(:char('p'), help: p_help) and seen is :settling | :swinging { app.pause_at(now) }
+  if is_letter_pressed('p', help: p_help) and seen is :settling | :swinging { app.pause_at(now) }
 
   if ui.is_pressed(:enter, help: enter_help) {
     match seen {
