@@ -303,6 +303,22 @@ test "a record that another copy has matched isn't lost, even if this one can't 
   expect Log.lines == if is_lost { [farewell] } else { [] }
 }
 
+// Going to the list, starting a road and ending each wait 2 s for the other copy.
+test "SIGTERM leaves time to speak up, however many saves are waiting for their turn" {
+  run_as_written()
+  set_records_file(blank_records)
+
+  // `io.update` takes its turn by locking these bytes of this file.
+  turn = io.open_to_write("/state/meet-in-the-middle/.records.json.9847ccc8ff8d5b87.saving~")
+  expect Disk.lock(turn.handle, 1 << 62, 2, :exclusive) is :done
+  Stdin.after(0s, " ")
+  Stdin.after(15s, "\r\x1b[D\x1b[D\r")
+  Signals.after(15100ms, :term)
+  _ = play(App.about_to_close(is_on_road: false))
+  expect Log.lines.last() == farewell and io.read_text(records_path) == blank_records
+  turn.close()
+}
+
 type Trouble = full_disk | damaged_file | read_only_file
 type WayOut = q | ctrl_c | sigterm
 
