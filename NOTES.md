@@ -118,5 +118,5 @@
   up records, and on quitting. The warning goes once one works.
 - A record counts as saved once the file has held one as good, whichever copy wrote it. So the game
   ends quietly if the file was only damaged or lost afterward.
-- SIGTERM gives the game 5 s to end. If the terminal takes no output for all that time, the game is
-  killed outright.
+- SIGTERM gives the game 6 s to end, of which saves may take 5. If the terminal or the disk hangs for
+  all that time, the game is killed outright.

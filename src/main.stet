@@ -14,8 +14,9 @@ import ./view
 // Build a bridge from both banks of a gorge, and make its halves meet before the storm.
 data Options is cli.Cli {}
 
-// How long the program has to finish after a signal such as SIGTERM.
-const time_to_stop = 5s
+// How long the program has to finish after a signal such as SIGTERM. Saves may take the first 5 s,
+// as `as_cleanup` allows, and the rest is for saying that they failed.
+const time_to_stop = 6s
 
 // Exchanges records with their file. A signal doesn't cut that short, and the game plays on if it
 // fails.
