@@ -107,8 +107,8 @@ step of the game, and the question is "Abandon the road?".
 - The truck has a reading for every joint, which equals the change in the road's slope and height
   there. A finished bridge gets its verdict only after the truck has set out, and by then every
   joint counts as crossed, even if the drive was skipped.
-- Going on, starting a new road and leaving one without the question never act on a verdict until
-  the game has been told that it was drawn. Telling it at the right time is only tested.
+- Until the game has been told that a verdict was drawn, you can't go on from it, and it doesn't
+  count as up for a restart or for the question. Telling it at the right time is only tested.
 - A bridge earns stars exactly when it closes: two from 60% of the coffee, and three from 80%. A
   site's best stars are raised by the press that earns them, and never by one on the road.
 
@@ -145,8 +145,8 @@ step of the game, and the question is "Abandon the road?".
   and q go through the question, and that only y then abandons the road.
 - **At the timer.** It's only tested that ticks arrive, that they wait for a stalled terminal, and
   that a key pressed while a tick is overdue arrives together with it. So is that a suspend, a small
-  window or a stall doesn't count as a pause. So is that keys typed during a stall, however many, come
-  before its verdict. Nothing covers frames that were sent and not yet shown.
+  window or a stall doesn't count as a pause, and that keys typed during a stall come before a verdict
+  that it held up. Nothing covers frames that were sent and not yet shown.
 - **At the file.** It's only tested that saved records are loaded, that a save is made when it's asked
   for, that a damaged file is left alone, and that no saved record is lost to a kill, a power cut, a
   failing disk or another copy. So are the warning in the list and on a verdict, and that a save

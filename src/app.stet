@@ -139,6 +139,7 @@ pub type App {
 
   // A record that's raised counts as unsaved until the file has been heard from, and no other does.
   claim covers(@records, @on_file)
+  claim every method except [merge_records, end_sync] { @on_file == old @on_file }
   claim every method except [merge_records, end_sync] {
     @has_unsaved_record() == ((old self).has_unsaved_record() or @records != old @records)
   }
@@ -214,7 +215,8 @@ pub fn App.has_unsaved_record(self) -> Bool { @records != @on_file }
 
 // Takes in the file's records. A road that's just beginning has to beat those too.
 pub fn App.merge_records(edit self, saved: Records) {
-  claim @has_unsaved_record() == not covers((old @on_file).merged(saved), old @records)
+  claim @on_file == (old @on_file).merged(saved)
+  claim @has_unsaved_record() == not covers(@on_file, old @records)
 
   @records = @records.merged(saved)
   @on_file = @on_file.merged(saved)
@@ -223,6 +225,7 @@ pub fn App.merge_records(edit self, saved: Records) {
 
 pub fn App.end_sync(edit self, is_saving: Bool) {
   claim @has_unsaved_record() == ((old self).has_unsaved_record() and not is_saving)
+  claim if not is_saving { @on_file == old @on_file }
 
   (@is_sync_due, @is_saving) = (false, is_saving)
   if is_saving { @on_file = @records }
