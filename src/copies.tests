@@ -1,6 +1,7 @@
 // Whole copies of the game share a simulated machine, and are played by what their screens show.
 import server/scenarios {
-  HostProcess, becomes_true, read_file, set_disk_fault, start_command, wait, write_file,
+  HostProcess, becomes_true, main_host, read_file, run_command, set_disk_fault, start_command, wait,
+  write_file,
 }
 import extra/tui
 import ./arm { Angle }
@@ -76,6 +77,24 @@ fn Window.build(edit self, site: Site, wobble: Int = 0) {
   }
 
   expect mirror.status() is :closed
+}
+
+fn has_records_folder() -> Bool {
+  main_host().edit_disk(disk => disk.is_folder("state/meet-in-the-middle"))
+}
+
+test "--help prints the usage, an operand is refused, and only a game makes the folder"
+    with scenarios {
+  on_machine(() => {
+    help = run_command("--help")
+    expect help.exit_code == 0 and help.stdout.starts_with("usage: meet-in-the-middle")
+    refusal = run_command("x")
+    expect refusal.exit_code == 2 and refusal.stdout.is_empty()
+    expect refusal.stderr == "meet-in-the-middle: it doesn't take any operands (see --help)\n"
+    expect not has_records_folder()
+    _ = Window.open()
+    expect has_records_folder()
+  })
 }
 
 test "a road's records outlive a kill, and each is raised by itself" with scenarios {

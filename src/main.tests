@@ -6,6 +6,7 @@ import system { FakeDisk, FakeEnv, FakeLog, FakeStdin, FakeStdout }
 import tasks
 import unix { FakeTerminal }
 import extra/tui
+import ./game { tick_time }
 import ./screens { number_after }
 import ./survey
 
@@ -453,4 +454,52 @@ test "wherever the terminal stalls, no key that's typed meanwhile gets past the 
 
   expect seen.contains("Abandon the road?") == asks
   expect exit_code == 0 and last_screen().contains("THE ROAD ENDS")
+}
+
+// Miller's Creek, with this many segments fixed at 0.
+fn App.built_straight(seed: u64, count: Int) -> App {
+  var app = App.new(seed)
+  app.start()
+  for _ in 0..count {
+    while app.game.phase is not :swinging { app.tick() }
+    app.release()
+  }
+
+  app
+}
+
+test "two presses of Enter in one read leave the verdict up, and a third starts again" {
+  run_as_written()
+  Stdin.after(2s, "\r\r")
+  Stdin.after(3500ms, "\r")
+  Stdin.after(4s, "q")
+  (exit_code, screens) = tasks.all(
+    () => play(App.built_straight(1, 8)),
+    () => [screen_after(1900ms), screen_after(400ms), screen_after(1s)],
+  )
+
+  expect exit_code == 0 and screens[0].contains("skip the drive")
+  expect screens[1].contains("THE TIPS MISSED") and screens[2].contains("THE TIPS MISSED")
+  expect number_after(last_screen(), "Supply") == 12 and last_screen().contains("Storm in 1:15")
+}
+
+// The first tick, at 25 ms, brings the storm.
+test "Space during a stall on the frame that brings the storm fixes the angle before it" {
+  run_as_written()
+  sim.set_max_delay(0ms)  // The stall has to catch just that frame.
+  var app = App.built_straight(1, 1)
+  while app.game.time_left() > tick_time { app.tick() }
+  angle = app.game.crane.angle
+  expect angle.abs() <= 65
+
+  is_pressed = each(true, false)
+  if is_pressed { Stdin.after(1s, " ") }
+  Stdin.after(3s, "q")
+  stall = Stall.new(5ms, 2s)
+  (exit_code, seen) = tasks.all(() => with Stdout = stall { play(app) }, () => screen_after(500ms))
+
+  expect seen.contains("The gap still needs 7 segments.")
+  expect exit_code == 0 and last_screen().contains("THE STORM IS HERE")
+  expect last_screen().contains("The gap still needs {if is_pressed { 6 } else { 7 }} segments.")
+  expect number_after(last_screen(), "Angle") == if is_pressed { angle } else { 0 }
 }

@@ -1,6 +1,7 @@
 // A Session runs the view with no terminal.
 import ./game { Game }
 import ./samples { level_creek }
+import ./screens { cells_of }
 import ./site { Site, tolerance }
 import ./records { Records, no_records }
 import ./road { Road }
@@ -24,7 +25,9 @@ fn Player.new(size: (Int, Int) = (80, 24)) -> Player {
   player
 }
 
-fn Player.screen(edit self) -> Text {
+fn Player.screen(edit self) -> Text { @frame().text() }
+
+fn Player.frame(edit self) -> tui.Frame {
   support = @support
   edit app = @app
   var shows_verdict = false
@@ -34,7 +37,7 @@ fn Player.screen(edit self) -> Text {
 
   if shows_verdict { app.note_verdict_drawn() }
   @session.advance(1us)  // As on a real terminal, no two frames are drawn at the same instant.
-  frame.text()
+  frame
 }
 
 fn Player.press(edit self, keys: Str) {
@@ -246,6 +249,60 @@ test "the truck calls out each joint, and leaves every reading on the screen" {
   expect lines[min_rows - 3].words().first() == expected[middle][..]
   expected[middle] = "│"
   expect lines[min_rows - 4].words().list() == ["mm/m"] + expected.map(word => word[..])
+}
+
+test "the picture shows the driver's cry at each joint, and the log counts them" {
+  var player = Player.new()
+  player.press(" ")
+  player.finish_arms(aims: false)
+  expect player.app.game.bridge == samples.built(:creek, [0; 8])
+  for joint, cry in ["CRASH!!", "THUD!", "bump!", "", "CRASH!!", "", "bump!", "THUD!", "CRASH!!"] {
+    player.skip_until(now => now.joints_crossed() == joint + 1)
+    picture = player.screen().lines()[1..19].join("\n")
+    for word in ["tick", "bump!", "THUD!", "CRASH!!"] {
+      expect picture.contains(word) == (word == cry)
+    }
+  }
+
+  player.skip_until(now => now.phase is :over)
+  screen = player.screen()
+  expect screen.lines()[19].ends_with("2 smooth joints, 2 bumps, 2 jolts, 3 slams.")
+  expect screen.lines()[22].ends_with("░ 0%")
+}
+
+test "the list gives each site's hint and supply, and Enter starts one too" {
+  var player = Player.new()
+  expect player.shows([
+    "Press when the yellow needle reaches the surveyor's ▼.",
+    "8 segments across, 4 to spare",
+  ])
+
+  player.press(right + right)
+  expect player.shows([
+    "No surveyor's mark here. Keep both gaps small.",
+    "10 segments across, 3 to spare",
+  ])
+
+  expect player.help() == "space start  left previous site  right next site  q quit"
+  player.press("\r")
+  expect player.app.mode is :playing
+  expect player.shows(["Rubber Canyon", "Supply 13 ", "Storm in 1:00"])
+}
+
+test "the storm's clock is red from 0:15, and Enter on its verdict tries again" {
+  var player = Player.new()
+  player.press(left + left + " ")
+  for seconds in reverse 0..=55 {
+    player.skip_until(now => now.seconds_left() == seconds)
+    header = cells_of(player.frame())[0]
+    end = header.find_last_where(cell => cell.glyph != ' ') else panic("there's no header")
+    expect player.shows(["Storm in 0:{seconds.zero_pad(2)}"])
+    expect header[end].has_ink(if seconds >= 16 { color.plain } else { color.bad })
+  }
+
+  expect player.help() == "enter try again  r restart  escape sites  q quit"
+  player.press("\r")
+  expect player.shows(["Thunder Gorge", "Supply 15 ", "Storm in 0:55"])
 }
 
 test "the verdict gives the stars, and the briefing remembers them" {
