@@ -2,10 +2,9 @@
 import random
 import ./bridge { builds_on, is_unstarted }
 import ./game { Game, is_press_outcome }
-import ./records { Records, covers, no_records }
-import ./road {
-  Road, Score, gives_nothing_free, is_built_on, is_last_attempt, is_new, is_scored, is_step,
-}
+import ./records { Records, covers }
+import ./road { Road, gives_nothing_free, is_built_on, is_last_attempt, is_new, is_scored, is_step }
+import ./scorebook { Scorebook, awaits_sync }
 import ./site { Site, weather }
 import ./truck { Stars }
 
@@ -29,11 +28,7 @@ pub type App {
   pub readonly game: Game,
   pub readonly road: Road? = none,
   pub readonly mode: Mode = :choosing,
-  pub readonly records: Records = no_records,
-  on_file: Records = no_records,          // The best that the file is known to have held.
-  score_to_beat: Score = 0,               // The best score from before this road.
-  pub readonly is_sync_due: Bool = true,  // The records should be exchanged with their file now.
-  pub readonly is_saving: Bool = true,    // The last exchange worked.
+  pub readonly scorebook: Scorebook,
   seeds: random.Rng,
   last_tick: Tick? = none,       // It's forgotten once anything else changes the game.
   before_verdict: Game? = none,  // The game just before its verdict, until that has been drawn.
@@ -91,9 +86,11 @@ pub type App {
 
   // A bridge's stars have been counted already, so a press that's ignored loses none.
   claim if @road is none {
-    truck.stars(@game.bridge) <= @records.stars_at(@game.bridge.site)
+    truck.stars(@game.bridge) <= @scorebook.records.stars_at(@game.bridge.site)
   }
-  claim every method except [release, release_at, merge_records] { @records == old @records }
+  claim every method except [release, release_at, merge_records] {
+    @scorebook.records == old @scorebook.records
+  }
 
   // The road accounts for its bridge, whose leg has been scored exactly if it's closed.
   claim if @road is some(road) {
@@ -128,21 +125,12 @@ pub type App {
     }
   }
 
-  // No record is ever lowered, and a press that raises one asks for it to be saved.
+  // No record is ever lowered, and one that a press raises waits to be saved.
   claim if @road is some(road) {
-    road.score <= @records.score and road.legs_closed() <= @records.legs
+    road.score <= @scorebook.records.score and road.legs_closed() <= @scorebook.records.legs
   }
-  claim every method { covers(@records, old @records) }
-  claim every method except [merge_records, end_sync] {
-    if old @is_sync_due or @records != old @records { @is_sync_due }
-  }
-
-  // A record that's raised counts as unsaved until the file has been heard from, and no other does.
-  claim covers(@records, @on_file)
-  claim every method except [merge_records, end_sync] { @on_file == old @on_file }
-  claim every method except [merge_records, end_sync] {
-    @has_unsaved_record() == ((old self).has_unsaved_record() or @records != old @records)
-  }
+  claim every method { covers(@scorebook.records, old @scorebook.records) }
+  claim every method except [merge_records, end_sync] { awaits_sync(old @scorebook, @scorebook) }
 
 spec fn is_stopped(mode: Mode) -> Bool { mode is :paused | :asking(_, _) }
 
@@ -176,7 +164,7 @@ spec fn keeps_best(before: App, after: App, earned: Int) -> Bool {
 // Whether a press left the road and its records as they should be. The bridge that it left has
 // `stars`, and the storm's clock had `time_left`.
 spec fn keeps_road(before: App, after: App, stars: Int, time_left: Duration) -> Bool {
-  (had, has) = (before.records, after.records)
+  (had, has) = (before.scorebook.records, after.scorebook.records)
   was = before.road
     else return after.road is none and has.score == had.score and has.legs == had.legs
   now = after.road else return false
@@ -201,35 +189,31 @@ spec fn has_just_begun(app: App) -> Bool {
 
 pub fn App.new(seed: u64) -> App {
   var seeds = random.new(seed)
-  App { game: Game.new(:creek, seeds.next()), seeds }
+  App { game: Game.new(:creek, seeds.next()), scorebook: Scorebook.new(), seeds }
 }
 
 pub fn App.site(self) -> Site { @game.bridge.site }
 
-pub fn App.best_stars(self, site: Site) -> Stars { @records.stars_at(site) }
-
-pub fn App.is_new_record(self) -> Bool { @road is some(road) and road.score > @score_to_beat }
-
-// Whether quitting now would lose a record that the player has set.
-pub fn App.has_unsaved_record(self) -> Bool { @records != @on_file }
+pub fn App.best_stars(self, site: Site) -> Stars { @scorebook.records.stars_at(site) }
 
 // Takes in the file's records. A road that's just beginning has to beat those too.
 pub fn App.merge_records(edit self, saved: Records) {
-  claim @on_file == (old @on_file).merged(saved)
-  claim @has_unsaved_record() == not covers(@on_file, old @records)
+  claim @scorebook.on_file == (old @scorebook).on_file.merged(saved)
+  claim @scorebook.has_unsaved_record() == not covers(@scorebook.on_file, old @scorebook.records)
 
-  @records = @records.merged(saved)
-  @on_file = @on_file.merged(saved)
-  if @road == Road.new() { @score_to_beat = @records.score }
+  @scorebook.merge(saved)
+  if @is_road_beginning() { @scorebook.set_score_to_beat() }
 }
 
-pub fn App.end_sync(edit self, is_saving: Bool) {
-  claim @has_unsaved_record() == ((old self).has_unsaved_record() and not is_saving)
-  claim if not is_saving { @on_file == old @on_file }
+pub fn App.end_sync(edit self, has_worked: Bool) {
+  claim @scorebook.has_unsaved_record()
+    == ((old @scorebook).has_unsaved_record() and not has_worked)
+  claim if not has_worked { @scorebook.on_file == old @scorebook.on_file }
 
-  (@is_sync_due, @is_saving) = (false, is_saving)
-  if is_saving { @on_file = @records }
+  @scorebook.end_sync(has_worked)
 }
+
+fn App.is_road_beginning(self) -> Bool { @road is some(road) and road.is_beginning() }
 
 // The game as it was drawn last, for a key that's delivered at `now`.
 pub fn App.game_on_screen(self, now: Duration) -> read Game {
@@ -262,7 +246,9 @@ fn course_at(place: Int) -> Course {
 
 fn App.begin(edit self, course: Course, mode: Mode) {
   proved require if course is :road(road) {
-    road.award is none and road.score <= @records.score and road.legs_closed() <= @records.legs
+    road.award is none
+      and road.score <= @scorebook.records.score
+      and road.legs_closed() <= @scorebook.records.legs
   }
 
   proved require if mode is :choosing and course is :road(road) { is_new(road) }
@@ -273,15 +259,16 @@ fn App.begin(edit self, course: Course, mode: Mode) {
     :road(road) => (@game, @road) = (Game.on_terms(road.site(), road.terms(), seed), road)
   }
 
-  // Another copy may have set a record, which the list should show and a new road should beat.
-  is_new_road = mode is :playing and @road == Road.new()
-  if is_new_road { @score_to_beat = @records.score }
-  if is_new_road or (mode is :choosing and @mode is not :choosing) { @is_sync_due = true }
-
+  was_choosing = @mode is :choosing
   @mode = mode
   @last_tick = none
   @before_verdict = none
   @resumed_at = none
+
+  // Another copy may have set a record, which the list should show and a new road should beat.
+  is_new_road = mode is :playing and @is_road_beginning()
+  if is_new_road { @scorebook.set_score_to_beat() }
+  if is_new_road or (mode is :choosing and not was_choosing) { @scorebook.request_sync() }
 }
 
 // Leaves the game, and shows the entry that's `offset` places on.
@@ -437,16 +424,14 @@ pub fn App.release(edit self) {
   @last_tick = none
 
   // The stars count as soon as the tips meet, even if the player doesn't wait for the truck.
-  (earned, records_before) = (truck.stars(@game.bridge), @records)
+  earned = truck.stars(@game.bridge)
   if edit @road is some(road) {
     if @game.last_release is some(:fell(_, _)) { road.lose_spare() }
     if earned > 0 { road.close_leg(earned, @game.seconds_left()) }
-    @records.raise_road(road.score, road.legs_closed())
+    @scorebook.note_road(road)
   } else {
-    @records.raise_stars(@game.bridge.site, earned)
+    @scorebook.note_stars(@game.bridge.site, earned)
   }
-
-  if @records != records_before { @is_sync_due = true }
 }
 
 // A key that comes while the terminal is behind is delivered at the same instant as the overdue

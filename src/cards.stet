@@ -52,11 +52,8 @@ fn briefing(app: App) -> List<Line> {
 }
 
 fn warning(app: App) -> List<Line> {
-  if app.is_saving {
-    []
-  } else {
-    [Line { text: "Records aren't being saved.", ink: color.bad }]
-  }
+  if not app.scorebook.last_sync_failed { return [] }
+  [Line { text: "Records aren't being saved.", ink: color.bad }]
 }
 
 fn site_briefing(app: App) -> List<Line> {
@@ -79,6 +76,7 @@ fn site_briefing(app: App) -> List<Line> {
 }
 
 fn road_briefing(app: App, road: Road) -> List<Line> {
+  best = app.scorebook.records
   [
     Line { text: "{legs} legs: the five sites, three times round." },
     Line { text: "The tolerances get tighter with each lap." },
@@ -87,7 +85,7 @@ fn road_briefing(app: App, road: Road) -> List<Line> {
     Line { text: "" },
     entry(app, "The Long Road"),
     Line {
-      text: "Best score {app.records.score}. Most closed on one road: {leg_count(app.records.legs)}.",
+      text: "Best score {best.score}. Most closed on one road: {leg_count(best.legs)}.",
       ink: color.muted,
     },
   ]
@@ -139,7 +137,8 @@ fn road_verdict(app: App) -> List<Line> {
   }
 
   total = "{leg_count(road.legs_closed())} closed, for a score of {road.score}."
-  [outcome, heading, Line { text: if app.is_new_record() { "{total} New record!" } else { total } }]
+  praise = if app.scorebook.is_new_record(road) { " New record!" } else { "" }
+  [outcome, heading, Line { text: total + praise }]
 }
 
 fn leg_count(count: Int) -> Text { count.with_noun("leg", "legs") }

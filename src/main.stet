@@ -23,12 +23,12 @@ const time_to_stop = 6s
 fn sync_records(edit app: App) {
   as_cleanup(() => {
     app.merge_records(records_file.load())
-    records_file.save(app.records)
+    records_file.save(app.scorebook.records)
   }) catch _ {
-    return app.end_sync(is_saving: false)
+    return app.end_sync(has_worked: false)
   }
 
-  app.end_sync(is_saving: true)
+  app.end_sync(has_worked: true)
 }
 
 // Takes over the terminal, runs the view until it ends, and then puts the terminal back.
@@ -43,12 +43,12 @@ fn run_on_screen(edit app: App) -> ui.Ending {
         if Output.has_drawn_verdict(now) { draft.note_verdict_drawn() }
         shows_verdict = view.show(edit draft, support, is_behind: Output.is_behind(now))
         Output.end_pass(shows_verdict)
-        if draft.is_sync_due { sync_records(edit draft) }
+        if draft.scorebook.is_sync_due { sync_records(edit draft) }
       })
     }
 
     // The last try is made here, where a signal can't end the program before it has reported.
-    if not app.is_saving { sync_records(edit app) }
+    if app.scorebook.last_sync_failed { sync_records(edit app) }
     ended
   })
 
@@ -63,7 +63,7 @@ fn play(take app: App) -> u8 {
     io.report(1, "meet-in-the-middle: can't use the terminal: {e}")
   }
 
-  if app.has_unsaved_record() {
+  if app.scorebook.has_unsaved_record() {
     Log.line("meet-in-the-middle: your new records weren't saved.")
   }
 

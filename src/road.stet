@@ -105,6 +105,13 @@ pub type NextStep = next_leg | rebuild | new_road
 
 pub fn Road.new() -> Road { Road {} }
 
+// Whether nothing has been won or spent on this road yet.
+pub fn Road.is_beginning(self) -> Bool {
+  claim result == is_new(self)
+
+  self == Road.new()
+}
+
 pub fn Road.site(self) -> Site { Site.all[(@leg - 1) % Site.all.size] }
 
 // The terms for a bridge that's begun on this leg now.

@@ -1126,7 +1126,7 @@ test "the list has room for its warning in the smallest window" {
   var player = Player.new((min_columns, min_rows))
   player.press(right.repeat(each(0..6)))
   expect not player.shows(["Records aren't being saved."])
-  player.app.end_sync(is_saving: false)
+  player.app.end_sync(has_worked: false)
   expect player.shows(["╭", "Records aren't being saved.", "╰"])
 }
 
@@ -1153,7 +1153,7 @@ test "every verdict warns while the last save has failed, and hides nothing for 
   player.app.work(work)
   player.skip_until(now => now.phase is :over)
   before = player.screen()
-  player.app.end_sync(is_saving: false)
+  player.app.end_sync(has_worked: false)
 
   // The card's last row gives way to the warning, and comes again below it.
   after = player.screen()
@@ -1163,13 +1163,13 @@ test "every verdict warns while the last save has failed, and hides nothing for 
   expect now[bottom].contains("Records aren't being saved.") and now[bottom + 1].contains("╰")
   expect boards(after) == boards(before) and after.contains("████▙▖") == before.contains("████▙▖")
 
-  player.app.end_sync(is_saving: true)
+  player.app.end_sync(has_worked: true)
   expect player.screen() == before
 }
 
 test "the first leg's verdict has its gains and the warning in the smallest window" {
   var player = Player.after_first_leg()
-  player.app.end_sync(is_saving: false)
+  player.app.end_sync(has_worked: false)
   player.skip_until(now => now.phase is :over)
   expect player.shows(["You gain 505 points and a spare.", "Records aren't being saved."])
 }
