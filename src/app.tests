@@ -1,18 +1,19 @@
+import ./players { Playable }
 import ./survey
 
 // Plays until the arms are finished. With no aim, every segment is fixed straight.
 fn build(edit app: App, aims: Bool) {
   app.start()
-  while app.game.bridge.is_building() {
-    target = if aims { survey.best_angle(app.game.bridge) } else { 0 }
-    while app.game.phase is not :swinging or (app.game.crane.angle - target).abs() > 1 {
-      app.tick()
+  while app.game().bridge.is_building() {
+    target = if aims { survey.best_angle(app.game().bridge) } else { 0 }
+    while app.game().phase is not :swinging or (app.game().crane.angle - target).abs() > 1 {
+      app.step()
     }
 
-    app.release()
+    app.let_go()
   }
 
-  app.tick()
+  app.step()
 }
 
 test "the list wraps around, with the road after the last site" {
@@ -27,15 +28,15 @@ test "the list wraps around, with the road after the last site" {
 
 test "nothing moves before the start or during a pause" {
   var app = App.new(1)
-  app.tick()
-  expect app.game.time == 0s
+  app.step()
+  expect app.game().time == 0s
   app.start()
-  while app.game.phase is not :swinging { app.tick() }
-  app.pause_at(0s)
-  before = copy app.game
-  app.tick()
-  app.release()
-  expect app.game.time == before.time and app.game.bridge == before.bridge
+  while app.game().phase is not :swinging { app.step() }
+  app.pause(0s)
+  before = copy app.game()
+  app.step()
+  app.let_go()
+  expect app.game().time == before.time and app.game().bridge == before.bridge
 }
 
 test "a site keeps its best result through a worse attempt" {

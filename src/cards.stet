@@ -15,8 +15,8 @@ pub fn draw(edit frame: Frame, app: App) {
     :choosing => draw_centered(edit frame, briefing(app))
     :paused => draw_centered(edit frame, [Line { text: "Paused. The storm will wait." }])
     :asking(_, _) => draw_card(edit frame, 0, [Line { text: question, ink: color.caution }])
-    :playing => if app.game.ending() is some(ending) {
-      draw_card(edit frame, 0, verdict(app.game, ending) + road_verdict(app) + warning(app))
+    :playing => if app.game().ending() is some(ending) {
+      draw_card(edit frame, 0, verdict(app.game(), ending) + road_verdict(app) + warning(app))
     }
   }
 }

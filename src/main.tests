@@ -7,6 +7,7 @@ import tasks
 import unix { FakeTerminal }
 import extra/tui
 import ./game { tick_time }
+import ./players { Playable }
 import ./screens { number_after }
 import ./survey
 
@@ -62,7 +63,7 @@ test "it says so if there's no terminal" {
 }
 
 // This checks that the real event loop gives such a key and its tick the same time, which
-// `App.release_at` relies on.
+// `Playback.seen` relies on.
 test "a press that comes together with a tick fixes the angle that was drawn last" {
   run_as_written()
   Stdin.after(1s, " ")
@@ -208,8 +209,8 @@ fn set_records_file(contents: Str) {
 
 // Waits for a good angle.
 fn App.aim(edit self) {
-  target = survey.best_angle(@game.bridge)
-  while @game.phase is not :swinging or (@game.crane.angle - target).abs() > 1 { @tick() }
+  target = survey.best_angle(@game().bridge)
+  while @game().phase is not :swinging or (@game().crane.angle - target).abs() > 1 { @step() }
 }
 
 // A Space before the next tick closes Miller's Creek, by itself or as leg 1.
@@ -219,7 +220,7 @@ fn App.about_to_close(is_on_road: Bool) -> App {
   app.start()
   for _ in 0..7 {
     app.aim()
-    app.release()
+    app.let_go()
   }
 
   app.aim()
@@ -380,19 +381,19 @@ fn cause(trouble: Trouble, from: Duration, until: Duration) {
 // The truck is setting out over leg 2, whose tips have missed with 1 spare in hand.
 fn App.on_last_drive() -> App {
   var app = App.about_to_close(is_on_road: true)
-  app.release()
-  while app.game.phase is not :over { app.tick() }
+  app.let_go()
+  while app.game().phase is not :over { app.step() }
   app.note_verdict_drawn()
-  app.go_on()
+  app.go_on(0s)
   for count in [1, 1, 11] {
-    app.restart_at(0s)
+    app.restart(0s)
     for _ in 0..count {
-      while app.game.phase is not :swinging { app.tick() }
-      app.release()
+      while app.game().phase is not :swinging { app.step() }
+      app.let_go()
     }
   }
 
-  while app.game.phase is not :driving { app.tick() }
+  while app.game().phase is not :driving { app.step() }
   app
 }
 
@@ -440,7 +441,7 @@ test "wherever the terminal stalls, no key that's typed meanwhile gets past the 
   if each(true, false) {
     Stdin.after(10ms, "\r")
   } else {
-    while app.game.phase_time < 7125ms { app.tick() }
+    while app.game().phase_time < 7125ms { app.step() }
   }
 
   stall = Stall.new(each(0ms, 5ms), each(200ms, 2s))
@@ -461,8 +462,8 @@ fn App.built_straight(seed: u64, count: Int) -> App {
   var app = App.new(seed)
   app.start()
   for _ in 0..count {
-    while app.game.phase is not :swinging { app.tick() }
-    app.release()
+    while app.game().phase is not :swinging { app.step() }
+    app.let_go()
   }
 
   app
@@ -488,8 +489,8 @@ test "Space during a stall on the frame that brings the storm fixes the angle be
   run_as_written()
   sim.set_max_delay(0ms)  // The stall has to catch just that frame.
   var app = App.built_straight(1, 1)
-  while app.game.time_left() > tick_time { app.tick() }
-  angle = app.game.crane.angle
+  while app.game().time_left() > tick_time { app.step() }
+  angle = app.game().crane.angle
   expect angle.abs() <= 65
 
   is_pressed = each(true, false)

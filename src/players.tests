@@ -1,11 +1,24 @@
 // Simulated players, for the tests of several modules.
 import random
+import ./app { App }
 import ./arm { Angle }
 import ./game { Game, tick_time }
 import ./site { Site }
 import ./survey
 
 const ticks_to_react = 28
+
+// What a test can play with no clock.
+pub trait Playable {
+  step(edit self)
+  let_go(edit self)
+}
+
+// No key comes at the time of these ticks, so each counts as seen.
+pub App is Playable {
+  fn step(edit self) { @tick(-1s) }
+  fn let_go(edit self) { @release(0s) }
+}
 
 pub fn wait_for_swing(edit current: Game) {
   while current.phase is :settling { current.tick() }

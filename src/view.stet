@@ -26,10 +26,10 @@ pub fn show(edit app: App, support: ColorSupport, is_behind: Bool) -> Bool {
       if is_letter_pressed('q') { ui.quit() }
     } else {
       show_game(app, support)
-      shows_verdict = app.is_on_verdict(app.game)
+      shows_verdict = app.is_on_verdict(app.game())
       handle_keys(edit app)
       if app.mode is :playing and ui.every("tick", tick_time) and not is_behind {
-        app.tick_at(ui.elapsed())
+        app.tick(ui.elapsed())
       }
     }
   })
@@ -39,19 +39,19 @@ pub fn show(edit app: App, support: ColorSupport, is_behind: Bool) -> Bool {
 
 fn show_game(app: App, support: ColorSupport) {
   board(instruments.header_rows(app.road), (edit frame) => {
-    instruments.draw_header(edit frame, app.game, app.road)
+    instruments.draw_header(edit frame, app.game(), app.road)
   })
 
   ui.canvas((edit frame) => {
-    scene.draw(edit frame, app.game, support)
+    scene.draw(edit frame, app.game(), support)
     cards.draw(edit frame, app)
   })
 
   board(instruments.rows, (edit frame) => {
-    if app.game.truck_position() is none {
-      instruments.draw(edit frame, app.game, app.is_steadying(app.game))
+    if app.game().truck_position() is none {
+      instruments.draw(edit frame, app.game(), app.is_steadying(app.game()))
     } else {
-      report.draw_log(edit frame, app.game)
+      report.draw_log(edit frame, app.game())
     }
   })
 
@@ -81,7 +81,7 @@ fn handle_keys(edit app: App) {
   }
 
   if app.mode is not :choosing {
-    if is_letter_pressed('r', help: restart_help(app)) { app.restart_at(ui.elapsed()) }
+    if is_letter_pressed('r', help: restart_help(app)) { app.restart(ui.elapsed()) }
     if ui.is_pressed(:escape, help: "sites") { ask_or_leave(edit app, :list) }
   }
 
@@ -89,7 +89,7 @@ fn handle_keys(edit app: App) {
 }
 
 fn ask_or_leave(edit app: App, exit: Exit) {
-  if not app.ask_at(exit, ui.elapsed()) { leave(edit app, exit) }
+  if not app.ask(exit, ui.elapsed()) { leave(edit app, exit) }
 }
 
 fn leave(edit app: App, exit: Exit) {
@@ -120,15 +120,15 @@ fn handle_menu_keys(edit app: App) {
 fn handle_game_keys(edit app: App) {
   now = ui.elapsed()
   (space_help, p_help, enter_help) = key_help(app)
-  seen = app.game_on_screen(now).phase
-  if ui.is_pressed(:char(' '), help: space_help) { app.release_at(now) }
-  if is_letter_pressed('p', help: p_help) and seen is :settling | :swinging { app.pause_at(now) }
+  seen = app.playback.seen(now).phase
+  if ui.is_pressed(:char(' '), help: space_help) { app.release(now) }
+  if is_letter_pressed('p', help: p_help) and seen is :settling | :swinging { app.pause(now) }
 
   if ui.is_pressed(:enter, help: enter_help) {
     match seen {
       :settling | :swinging => {}
-      :driving => app.skip_drive_at(now)
-      :over => app.go_on()
+      :driving => app.skip_drive(now)
+      :over => app.go_on(now)
     }
   }
 }
@@ -136,7 +136,7 @@ fn handle_game_keys(edit app: App) {
 // For Space, p and Enter. Space does nothing once the building stops, so that a late press can't
 // skip the report.
 fn key_help(app: App) -> (Text, Text, Text) {
-  match app.game.phase {
+  match app.game().phase {
     :settling | :swinging => ("fix the segment", "pause", "")
     :driving => ("", "", "skip the drive")
     :over => ("", "", verdict_help(app))
@@ -145,11 +145,11 @@ fn key_help(app: App) -> (Text, Text, Text) {
 
 fn verdict_help(app: App) -> Text {
   if app.road is some(road) { return step_help(road.next_step()) }
-  if app.game.ending() == :closed { "next site" } else { "try again" }
+  if app.game().ending() == :closed { "next site" } else { "try again" }
 }
 
 fn restart_help(app: App) -> Text {
-  if not app.can_restart(app.game) { return "" }
+  if not app.can_restart(app.game()) { return "" }
   if app.road is some(road) { step_help(road.next_step()) } else { "restart" }
 }
 

@@ -1,5 +1,6 @@
 // A Session runs the view with no terminal.
 import ./game { Game }
+import ./players { Playable }
 import ./samples { level_creek }
 import ./screens { cells_of }
 import ./site { Site, tolerance }
@@ -54,7 +55,7 @@ fn Player.wait(edit self, time: Duration) {
 
 // Ticks without drawing, which is much quicker.
 fn Player.skip_until(edit self, is_done: fn(Game) -> Bool) {
-  while not is_done(@app.game) { @app.tick() }
+  while not is_done(@app.game()) { @app.step() }
   _ = @screen()
 }
 
@@ -65,8 +66,8 @@ fn Player.place_at(edit self, target: Int) {
 
 // With no aim, every segment is fixed straight.
 fn Player.finish_arms(edit self, aims: Bool) {
-  while @app.game.bridge.is_building() {
-    @place_at(if aims { survey.best_angle(@app.game.bridge) } else { 0 })
+  while @app.game().bridge.is_building() {
+    @place_at(if aims { survey.best_angle(@app.game().bridge) } else { 0 })
   }
 
   @skip_until(now => now.phase is :driving)
@@ -76,10 +77,10 @@ test "the arrows choose a site, and Space starts its clock" {
   var player = Player.new()
   player.press(right)
   player.wait(1s)
-  expect player.screen().contains("Otter Falls") and player.app.game.time == 0s
+  expect player.screen().contains("Otter Falls") and player.app.game().time == 0s
   player.press(" ")
   player.wait(1s)
-  expect player.app.game.time == 1s
+  expect player.app.game().time == 1s
 }
 
 test "p pauses and resumes, r starts again, and Escape goes back to the sites" {
@@ -87,13 +88,13 @@ test "p pauses and resumes, r starts again, and Escape goes back to the sites" {
   player.press(" ")
   player.place_at(30)
   player.press("p")
-  paused_at = player.app.game.time
+  paused_at = player.app.game().time
   player.wait(100ms)
   player.press("p")
   player.wait(100ms)
-  expect player.app.game.time == paused_at + 100ms
+  expect player.app.game().time == paused_at + 100ms
   player.press("r")
-  expect player.app.game.bridge.left.size() == 0 and player.app.mode is :playing
+  expect player.app.game().bridge.left.size() == 0 and player.app.mode is :playing
   player.press(escape)
   expect player.app.mode is :choosing
 }
@@ -104,10 +105,10 @@ test "Space can't skip the report, and Enter moves on only from a bridge that cl
   player.press(" ")
   player.finish_arms(aims)
   player.press("  \r  ")
-  expect player.app.game.phase is :over
+  expect player.app.game().phase is :over
   player.press("\r")
   expect player.app.site() == if aims { :falls } else { :creek }
-  expect player.app.game.bridge.left.size() == 0
+  expect player.app.game().bridge.left.size() == 0
 }
 
 test "the game waits while the window is too small" {
@@ -116,7 +117,7 @@ test "the game waits while the window is too small" {
   player.session.resize((60, 24))
   expect player.screen().contains("at least 76 by 22")
   player.wait(1s)
-  expect player.app.game.time == 0s
+  expect player.app.game().time == 0s
   player.press("q")
   expect player.session.has_quit()
 }
@@ -136,7 +137,7 @@ test "Space fixes the angle that's on the screen, even between two ticks" {
   seen = player.reading("Angle") else panic("no angle is shown")
   player.session.advance(each(0ms, tick_time - 1ms))
   player.press(" ")
-  expect player.app.game.bridge.left.joints == [arm.Angle(seen)]
+  expect player.app.game().bridge.left.joints == [arm.Angle(seen)]
   expect player.reading("Angle") == seen
 }
 
@@ -148,11 +149,11 @@ test "Space fixes the angle that's on the screen, even if a tick is overdue" {
   player.skip_until(now => now.phase is :swinging)
   player.wait(each(0ms, 100ms, 500ms))
   seen = player.reading("Angle") else panic("no angle is shown")
-  time = player.app.game.time
+  time = player.app.game().time
   player.session.advance(each(tick_time, 1s))
   player.press(each(" ", "  "))
-  expect player.app.game.bridge.left.joints == [arm.Angle(seen)]
-  expect player.app.game.bridge.supply == 11 and player.app.game.time == time + tick_time
+  expect player.app.game().bridge.left.joints == [arm.Angle(seen)]
+  expect player.app.game().bridge.supply == 11 and player.app.game().time == time + tick_time
 }
 
 test "Space can't fix a segment that hasn't been seen to swing, and holding it doesn't stop time" {
@@ -164,7 +165,7 @@ test "Space can't fix a segment that hasn't been seen to swing, and holding it d
     player.press(" ")
   }
 
-  expect player.app.game.phase is :swinging and player.app.game.bridge.supply == 12
+  expect player.app.game().phase is :swinging and player.app.game().bridge.supply == 12
 }
 
 test "on a terminal that can't keep up, the game slows down and skips nothing" {
@@ -175,13 +176,13 @@ test "on a terminal that can't keep up, the game slows down and skips nothing" {
     _ = player.screen()
   }
 
-  expect player.app.game.time == 3 * tick_time
+  expect player.app.game().time == 3 * tick_time
 }
 
 test "the last segment closes the bridge exactly when the gaps shown are within the tolerance shown" {
   var player = Player.new(), outcomes = Set<Bool>()
   player.press(" ")
-  for _ in 0..7 { player.place_at(survey.best_angle(player.app.game.bridge)) }
+  for _ in 0..7 { player.place_at(survey.best_angle(player.app.game().bridge)) }
   player.skip_until(now => now.phase is :swinging)
   expect player.screen().contains("tolerance ±150") and player.screen().contains("tolerance ±20")
   for _ in 0..210 {
@@ -190,8 +191,8 @@ test "the last segment closes the bridge exactly when the gaps shown are within 
       and height.abs() <= 150
       and slope.abs() <= 20
     var pressed = copy player.app
-    pressed.release()
-    expect (pressed.game.bridge.status() is :closed) == looks_closed
+    pressed.let_go()
+    expect (pressed.game().bridge.status() is :closed) == looks_closed
     outcomes.add(looks_closed)
     player.wait(tick_time)
   }
@@ -234,8 +235,8 @@ test "the truck calls out each joint, and leaves every reading on the screen" {
   var player = Player.new((min_columns, min_rows))
   player.press(right.repeat(each(0, 3, 4)) + " ")
   player.finish_arms(aims: each(true, false))
-  middle = player.app.game.bridge.left.size()
-  bumps = truck.readings(player.app.game.bridge)
+  middle = player.app.game().bridge.left.size()
+  bumps = truck.readings(player.app.game().bridge)
   for joint in 0..bumps.size {
     player.skip_until(now => now.joints_crossed() == joint + 1)
     place = if joint == middle { "The middle" } else { "Joint {joint + 1}" }
@@ -255,7 +256,7 @@ test "the picture shows the driver's cry at each joint, and the log counts them"
   var player = Player.new()
   player.press(" ")
   player.finish_arms(aims: false)
-  expect player.app.game.bridge == samples.built(:creek, [0; 8])
+  expect player.app.game().bridge == samples.built(:creek, [0; 8])
   for joint, cry in ["CRASH!!", "THUD!", "bump!", "", "CRASH!!", "", "bump!", "THUD!", "CRASH!!"] {
     player.skip_until(now => now.joints_crossed() == joint + 1)
     picture = player.screen().lines()[1..19].join("\n")
@@ -364,7 +365,7 @@ test "any play can be drawn in a window of any size" (
   player.press(right.repeat(Int(site)) + " ")
   player.session.resize((60 + Int(columns) % 70, 16 + Int(rows) % 24))
   for (wait, choice) in steps {
-    for _ in 0..50 + Int(wait) % 60 { player.app.tick() }
+    for _ in 0..50 + Int(wait) % 60 { player.app.step() }
     events = player.session.active_events()
     if choice < 250 {
       player.session.send_keys(" ")
@@ -380,8 +381,8 @@ test "any play can be drawn in a window of any size" (
 test "the stars are kept, however soon after the last segment the player leaves" {
   var player = Player.new()
   player.press(" ")
-  while player.app.game.bridge.is_building() {
-    player.place_at(survey.best_angle(player.app.game.bridge))
+  while player.app.game().bridge.is_building() {
+    player.place_at(survey.best_angle(player.app.game().bridge))
   }
 
   player.press(each(escape, "r"))
@@ -398,7 +399,7 @@ test "a window that's too small takes no presses, and the game goes on when it g
   var player = Player.new()
   player.press(" ")
   player.skip_until(now => now.phase is :swinging)
-  before = copy player.app.game
+  before = copy player.app.game()
   player.session.resize(each((min_columns - 1, min_rows), (min_columns, min_rows - 1)))
   _ = player.screen()
   player.press(" ")
@@ -406,7 +407,7 @@ test "a window that's too small takes no presses, and the game goes on when it g
   player.session.resize((min_columns, min_rows))
   _ = player.screen()
   player.wait(100ms)
-  expect player.app.game.bridge == before.bridge and player.app.game.time == before.time + 100ms
+  expect player.app.game().bridge == before.bridge and player.app.game().time == before.time + 100ms
 }
 
 // The claims on App cover an attempt until `begin` starts another. This checks which keys may
@@ -421,10 +422,10 @@ test "only the keys that say so end an attempt or change its bridge" {
   if moment == "over" { player.skip_until(now => now.phase is :over) }
   if each(false, true) { player.press("p") }
 
-  (before, was_paused) = (copy player.app.game, player.app.mode is :paused)
+  (before, was_paused) = (copy player.app.game(), player.app.mode is :paused)
   key = each(" ", "\r", "p", "r", escape, left, right, "x")
   player.press(key)
-  after = player.app.game.bridge
+  after = player.app.game().bridge
   if key == "r" or key == escape or (key == "\r" and moment == "over") {
     expect after == Bridge.new(:creek)
   } else if key == " " and moment == "swinging" and not was_paused {
@@ -444,14 +445,14 @@ test "the whole screen shows the tolerances of the site that was chosen" {
 test "Space fixes the last segment, even if the overdue tick would bring the storm" {
   var player = Player.new()
   player.press(" ")
-  for _ in 0..7 { player.place_at(survey.best_angle(player.app.game.bridge)) }
+  for _ in 0..7 { player.place_at(survey.best_angle(player.app.game().bridge)) }
   player.skip_until(now => now.time_left() == tick_time)
   seen = player.reading("Angle") else panic("no angle is shown")
   expect seen.abs() <= 65 and player.screen().contains("Last segment!")
   player.session.advance(tick_time)
   player.press(" ")
-  expect player.app.game.bridge.right.joints.get(3) == arm.Angle(seen)
-  expect player.app.game.ending() is none
+  expect player.app.game().bridge.right.joints.get(3) == arm.Angle(seen)
+  expect player.app.game().ending() is none
 }
 
 test "Enter can't dismiss a verdict that was never drawn" {
@@ -493,9 +494,9 @@ test "a key that comes with an overdue tick does what it did just before, whatev
   early.wait(tick_time)
   late.session.advance(tick_time)
   late.press(keys)
-  expect late.app.mode == early.app.mode and late.app.game.bridge == early.app.game.bridge
+  expect late.app.mode == early.app.mode and late.app.game().bridge == early.app.game().bridge
   if early.app.mode is :playing {
-    expect late.app.game.phase == early.app.game.phase
+    expect late.app.game().phase == early.app.game().phase
   } else {
     expect late.screen() == early.screen()
   }
@@ -538,7 +539,7 @@ test "Space that comes with a resume does nothing, and isn't remembered" {
   var player = Player.watching(30)
   player.press("p")
   player.press("p ")
-  expect player.reading("Supply") == 12 and player.app.game.phase is :swinging
+  expect player.reading("Supply") == 12 and player.app.game().phase is :swinging
   expect player.advice() == steady_advice
   player.wait(2s)
   expect player.reading("Supply") == 12
@@ -555,7 +556,7 @@ test "Space right after a resume drops nothing in the river" {
 test "Space works again on the frame that ends the second, at the angle that it shows" {
   var player = Player.watching(60)
   expect player.screen().contains("Storm in 1:11")
-  left_at_pause = player.app.game.time_left()
+  left_at_pause = player.app.game().time_left()
   player.pause_and_resume()
   player.wait(975ms)
   player.press(" ")
@@ -563,19 +564,19 @@ test "Space works again on the frame that ends the second, at the angle that it 
   player.wait(25ms)
   seen = player.reading("Angle") else panic("no angle is shown")
   player.press(" ")
-  expect player.app.game.bridge.left.joints == [arm.Angle(seen)]
-  expect player.app.game.time_left() == left_at_pause - 1s
+  expect player.app.game().bridge.left.joints == [arm.Angle(seen)]
+  expect player.app.game().time_left() == left_at_pause - 1s
   expect player.screen().contains("Storm in 1:10")
 }
 
 test "Space that comes with the tick that ends the second does nothing" {
   var player = Player.watching(60)
-  paused_at = player.app.game.time
+  paused_at = player.app.game().time
   player.pause_and_resume()
   player.wait(975ms)
   player.session.advance(tick_time)
   player.press(each(" ", "  "))
-  expect player.reading("Supply") == 12 and player.app.game.time == paused_at + 1s
+  expect player.reading("Supply") == 12 and player.app.game().time == paused_at + 1s
   player.press(" ")
   expect player.reading("Supply") == 11
 }
@@ -609,7 +610,7 @@ test "each resume starts the second afresh" {
 test "the storm can arrive within the second" {
   var player = Player.new()
   player.press(" ")
-  for _ in 0..7 { player.place_at(survey.best_angle(player.app.game.bridge)) }
+  for _ in 0..7 { player.place_at(survey.best_angle(player.app.game().bridge)) }
   player.skip_until(now => now.time_left() == 500ms)
   player.pause_and_resume()
   for _ in 0..20 {
@@ -650,8 +651,8 @@ test "pauses that end a second before the next press change nothing" {
   steady.press(" ")
   pausing.press(" ")
   for segment in 0..8 {
-    steady.place_at(survey.best_angle(steady.app.game.bridge))
-    pressed_at = steady.app.game.time
+    steady.place_at(survey.best_angle(steady.app.game().bridge))
+    pressed_at = steady.app.game().time
     if segment is 0 | 3 | 7 {
       pausing.skip_until(now => now.time == pressed_at - 1s)
       pausing.pause_and_resume()
@@ -664,8 +665,8 @@ test "pauses that end a second before the next press change nothing" {
 
   steady.skip_until(now => now.phase is :over)
   pausing.skip_until(now => now.phase is :over)
-  expect pausing.app.game.bridge == steady.app.game.bridge
-  expect pausing.app.game.time_left() == steady.app.game.time_left()
+  expect pausing.app.game().bridge == steady.app.game().bridge
+  expect pausing.app.game().time_left() == steady.app.game().time_left()
   expect pausing.app.best_stars(:creek) == 3 and steady.app.best_stars(:creek) == 3
   expect pausing.screen() == steady.screen() and steady.screen().contains("THE TIPS MEET!  ★★★")
 }
@@ -753,11 +754,11 @@ fn Model.press(edit self, keys: Str, is_with_tick: Bool) {
 // These few steps can't bring the storm or finish the arms.
 test "any mix of pauses and presses agrees with a game that was never paused" (steps: [Step; 7]) {
   set_time_limit(120s)
-  var player = Player.watching(0), model = Model { game: player.app.game }
+  var player = Player.watching(0), model = Model { game: player.app.game() }
   for step in steps {
     if not model.game.bridge.is_building() { return }  // Too many segments have fallen.
     for _ in 0..step.wait {
-      player.app.tick()
+      player.app.step()
       model.tick()
     }
 
@@ -767,7 +768,7 @@ test "any mix of pauses and presses agrees with a game that was never paused" (s
     player.press(typed(step.keys))
     model.press(typed(step.keys), step.is_with_tick)
 
-    shown = player.app.game
+    shown = player.app.game()
     expect shown.bridge == model.game.bridge and shown.crane.angle == model.game.crane.angle
     expect shown.time_left() == model.game.time_left()
     expect (player.app.mode is :paused) == model.is_paused
@@ -798,9 +799,9 @@ fn Player.drop_segments(edit self, count: Int) {
 
 // Whether this key leaves the game and the screen as they are.
 fn Player.ignores(edit self, key: Str) -> Bool {
-  (screen, time) = (@screen(), @app.game.time)
+  (screen, time) = (@screen(), @app.game().time)
   @press(key)
-  @screen() == screen and @app.game.time == time
+  @screen() == screen and @app.game().time == time
 }
 
 test "Left from the first site shows the road, and Space starts its first leg" {
@@ -882,13 +883,16 @@ test "Escape and y abandon the road" {
 
 // These play without drawing. They give up if the storm comes.
 fn App.release_when(edit self, is_ready: fn(Game) -> Bool) {
-  while @game.phase is :settling or (@game.phase is :swinging and not is_ready(@game)) { @tick() }
-  @release()
+  while @game().phase is :settling or (@game().phase is :swinging and not is_ready(@game())) {
+    @step()
+  }
+
+  @let_go()
 }
 
 fn App.place_well(edit self, count: Int) {
   for _ in 0..count {
-    target = survey.best_angle(@game.bridge)
+    target = survey.best_angle(@game().bridge)
     @release_when(now => (now.crane.angle - target).abs() <= 2)
   }
 }
@@ -896,35 +900,35 @@ fn App.place_well(edit self, count: Int) {
 // Searches the crane's passes for a way to fix just these angles, and finish with `seconds` on the
 // clock if that's given. If there's no way, nothing changes.
 fn App.place_exactly(edit self, angles: [arm.Angle], seconds: Int? = none) -> Bool {
-  angle = angles.first() else return seconds is none or @game.seconds_left() == seconds
+  angle = angles.first() else return seconds is none or @game().seconds_left() == seconds
   var waiting = copy self
-  while waiting.game.seconds_left() >= (seconds else 1) {
-    if waiting.game.phase is :swinging and waiting.game.crane.angle == angle {
+  while waiting.game().seconds_left() >= (seconds else 1) {
+    if waiting.game().phase is :swinging and waiting.game().crane.angle == angle {
       var pressed = copy waiting
-      pressed.release()
+      pressed.let_go()
       if pressed.place_exactly(angles[1..], seconds) {
         self = pressed
         return true
       }
     }
 
-    waiting.tick()
+    waiting.step()
   }
 
   false
 }
 
 fn App.wait_for_verdict(edit self) {
-  while @game.phase is not :over { @tick() }
+  while @game().phase is not :over { @step() }
 }
 
 fn App.travel_to(edit self, leg: Int) {
   while @road is some(current) and current.leg < leg {
     @place_well(@site().span)
-    expect @game.bridge.status() is :closed
+    expect @game().bridge.status() is :closed
     @wait_for_verdict()
     @note_verdict_drawn()
-    @go_on()
+    @go_on(0s)
   }
 }
 
@@ -936,7 +940,7 @@ fn Player.after(play: fn(edit App)) -> Player {
     app.choose(-1)
     app.start()
     play(edit app)
-    if app.game.bridge.still_needed() == 0 {
+    if app.game().bridge.still_needed() == 0 {
       var player = Player { app, session: ui.Session.new((min_columns, min_rows)) }
       _ = player.screen()
       return player
@@ -1056,7 +1060,7 @@ test "closing leg 15 opens the road, and scores the spares in hand" {
     app.travel_to(15)
     start.app = app
     app.place_well(13)
-    target = survey.best_angle(app.game.bridge)
+    target = survey.best_angle(app.game().bridge)
     app.release_when(now => (now.crane.angle - target).abs() <= 2 and now.seconds_left() == 20)
   })
 
@@ -1079,7 +1083,7 @@ test "closing leg 15 opens the road, and scores the spares in hand" {
 
 // Drops segments until too few are left.
 fn Player.give_up(edit self) {
-  while @app.game.bridge.is_building() { @place_at(70) }
+  while @app.game().bridge.is_building() { @place_at(70) }
   @skip_until(now => now.phase is :over)
 }
 
@@ -1247,8 +1251,8 @@ table road_key(key: RoadKey) -> Str {
 fn App.work(edit self, work: Work) {
   if work is :fall { @release_when(now => now.crane.angle.abs() > 65) }
   while work is :aim | :droop | :aim_and_wait
-      and @game.bridge.is_building()
-      and @game.phase is not :over {
+      and @game().bridge.is_building()
+      and @game().phase is not :over {
     if work is :droop { @release_when(_ => true) } else { @place_well(1) }
   }
 
@@ -1265,11 +1269,11 @@ test "whatever is pressed on the road, the header agrees with a ledger" (
   _ = player.screen()
   player.press(left + " ")
   for (work, key) in steps {
-    before = copy player.app.game.bridge
+    before = copy player.app.game().bridge
     if player.app.mode is :playing { player.app.work(work) }
     is_on_verdict = player.shows(["╭"]) and not player.shows(["Paused"])
     if key is :space { player.press(" ") }
-    ledger.count_work(before, player.app.game.bridge, player.app.game.seconds_left())
+    ledger.count_work(before, player.app.game().bridge, player.app.game().seconds_left())
     expect player.shows(["THE ROAD"]) == (is_on_verdict and ledger.ends_here())
 
     expect player.help().contains("  r ") == ledger.takes_r(is_on_verdict)
@@ -1316,7 +1320,7 @@ test "the question stops the swing and the storm, and n goes on from there" {
   player.app.place_well(2)
   player.skip_until(now => now.seconds_left() <= 62)
   expect player.shows(["Segment 2 of 6 on the left.", "Storm in 1:02"])
-  before = copy player.app.game
+  before = copy player.app.game()
 
   player.press(escape)
   asked = player.screen()
@@ -1330,7 +1334,7 @@ test "the question stops the swing and the storm, and n goes on from there" {
   expect player.shows(["Leg 2 of 15", "Supply 14 ", " 5 spare", "Score 505", "Storm in 1:02"])
   player.wait(tick_time)
   expect player.reading("Angle") == after_tick(before).crane.angle
-  expect player.app.game.time_left() == before.time_left() - tick_time
+  expect player.app.game().time_left() == before.time_left() - tick_time
 }
 
 test "the truck waits for an answer, and a verdict comes back" {
@@ -1501,7 +1505,7 @@ test "a road that's interrupted by questions agrees with one that never was" (
 }
 
 fn Player.work_after_a_second(edit self, work: Work) {
-  for _ in 0..40 { @app.tick() }
+  for _ in 0..40 { @app.step() }
   @app.work(work)
 }
 
@@ -1541,13 +1545,13 @@ test "a site by itself restarts with nothing let go" {
   if each(false, true) { player.press("p") }
   expect player.help().contains("r restart")
   player.press("r")
-  expect player.app.game.time == 0s and player.app.mode is :playing
+  expect player.app.game().time == 0s and player.app.mode is :playing
 }
 
 test "a pause stops on the angle that was drawn, even if the next frame is overdue" {
   var player = Player.watching(29)
   seen = player.reading("Angle")
-  before = copy player.app.game
+  before = copy player.app.game()
   player.session.advance(tick_time)
   player.press("p")
   expect player.shows(["Paused"]) and player.reading("Angle") == seen
@@ -1599,7 +1603,7 @@ fn Player.approach(edit self, ending: game.Ending) {
   match ending {
     :closed => @app.work(:aim)
     :missed => @app.work(:droop)
-    :short => while @app.game.bridge.is_building() { @app.work(:fall) }
+    :short => while @app.game().bridge.is_building() { @app.work(:fall) }
     :storm => {}
   }
 
@@ -1625,7 +1629,7 @@ fn expect_keys_to_come_first(start: Player, is_with_tick: Bool, keys: [AnyKey]) 
 
   screen = rushed.screen()
   expect rushed.session.has_quit() == calm.session.has_quit() and rushed.app.mode == calm.app.mode
-  expect rushed.app.road == calm.app.road and rushed.app.game.bridge == calm.app.game.bridge
+  expect rushed.app.road == calm.app.road and rushed.app.game().bridge == calm.app.game().bridge
   if calm.app.mode is not :playing { expect screen == calm.screen() }
 }
 
@@ -1633,7 +1637,7 @@ test "until a verdict has been drawn, any two keys do what they would have done 
   set_time_limit(120s)
   var player = Player.at(each(Place.all))
   player.approach(each(game.Ending.all))
-  is_with_tick = player.app.game.phase is not :driving or each(true, false)
+  is_with_tick = player.app.game().phase is not :driving or each(true, false)
   for first in AnyKey.all {
     for second in AnyKey.all {
       expect_keys_to_come_first(player, is_with_tick, [first, second])
@@ -1656,7 +1660,7 @@ test "until a verdict has been drawn, so does any longer run of keys" (
 test "a verdict that came as the window shrank isn't dismissed before it's drawn" {
   var player = Player.at(each(Place.all))
   player.approach(:missed)
-  player.app.tick()
+  player.app.step()
   player.session.resize((60, 20))
   expect player.shows(["at least 76 by 22"])
   player.session.resize((min_columns, min_rows))
