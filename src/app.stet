@@ -2,6 +2,8 @@
 //
 // A method that takes `now`, the screen's clock, acts on the frame that the player sees then, as
 // src/playback.stet explains.
+part app_rules
+
 import random
 import ./bridge { builds_on, is_unstarted }
 import ./game { Game, is_press_outcome }
@@ -33,143 +35,38 @@ pub type App {
   seeds: random.Rng,
   resumed_at: Duration? = none,  // The game's own time at this attempt's last resume.
 }
-  // Only drawing a verdict makes it count as drawn, and no pause or question can hide it before
-  // then.
+  // Each of these rules is spelled out in src/app_rules.stet.
+  claim is_on_course(self) and has_counted_records(self)
+
+  // An attempt lasts until one of these four begins another, and only a press builds on it.
+  claim every pub method except [choose, start, restart, go_on] {
+    keeps_joints(old self, self)
+      and stands_still_while_stopped(old self, self)
+      and waits_after_resume(old self, self)
+  }
+  claim every pub method except [choose, start, restart, go_on, release] {
+    builds_nothing(old self, self)
+  }
+
+  // A road lasts through its attempts, until the player leaves it or starts afresh.
+  claim every pub method except [choose, start] {
+    gives_road_nothing_free(old self, self)
+      and spends_nothing_on_untouched(old self, self)
+      and asks_for_free(old self, self)
+  }
+
+  // Only drawing a verdict makes it count as drawn, and no pause or question can hide it till then.
   claim every method except [note_verdict_drawn] {
     if has_drawn_verdict(@playback) { has_drawn_verdict(old @playback) }
   }
   claim if @mode is not :playing { is_in_step(@playback) }
 
-  // An attempt lasts until `begin` starts another. It keeps its joints, only a press changes its
-  // bridge, and nothing at all happens to it during a pause or a question.
-  claim every method except [begin, start, choose, restart, go_on] {
-    builds_on((old self).game().bridge, @game().bridge)
-  }
-  claim every method except [begin, start, choose, restart, go_on, release] {
-    @game().bridge == (old self).game().bridge
-  }
-  claim every method except [begin, start, choose, restart, go_on] {
-    if old @mode is not :playing { identical(@game(), (old self).game()) }
-  }
-
-  // Whatever sets a stopped game going is noted as a resume, and nothing else is. No segment is let
-  // go until a full second has been played since.
-  claim every method except [begin, start, choose, restart, go_on] {
-    if is_stopped(old @mode) and not is_stopped(@mode) {
-      @resumed_at == some(@game().time)
-    } else {
-      @resumed_at == old @resumed_at
-    }
-  }
-  claim every method except [begin, start, choose, restart, go_on] {
-    if old @resumed_at is some(resumed) and @game().bridge != (old self).game().bridge {
-      (old self).game().time - resumed >= 1s
-    }
-  }
-
-  // The road in the list is always a new one.
-  claim if @mode is :choosing and @road is some(road) { is_new(road) }
-
-  // A site by itself is played on its own terms.
-  claim if @road is none { @game().bridge.terms == @game().bridge.site.terms() }
-
-  // A bridge's stars have been counted already, so a press that's ignored loses none.
-  claim if @road is none {
-    truck.stars(@game().bridge) <= @scorebook.records.stars_at(@game().bridge.site)
-  }
+  // No record is ever lowered. Only a press or the file raises one, and a press asks for a sync.
+  claim every method { covers(@scorebook.records, old @scorebook.records) }
   claim every method except [release, merge_records] {
     @scorebook.records == old @scorebook.records
   }
-
-  // The road accounts for its bridge, whose leg has been scored exactly if it's closed.
-  claim if @road is some(road) {
-    is_built_on(@game().bridge, road)
-      and (road.award is not none) == (@game().bridge.status() is :closed)
-  }
-  claim every method except [begin, start, choose, restart, go_on, release] { @road == old @road }
-
-  // Until a road is left or has had its last verdict, nothing gets a spare back, skips a leg or
-  // scores a bridge twice.
-  claim every method except [begin, start, choose] {
-    if old @road is some(before)
-        and not (is_last_attempt(before) and has_drawn_verdict(old @playback)) {
-      @road is some(after) and gives_nothing_free(before, after)
-    }
-  }
-
-  // No spare is spent on an attempt until a segment has been let go in it, or it has had a verdict.
-  claim every method except [begin, start, choose] {
-    if is_untouched(old self) and is_untouched(self) { @road == old @road }
-  }
-
-  // Nothing moves while a question is up, and only leaving can cost anything. That goes for a
-  // restart too.
-  claim every method except [begin, start, choose] {
-    if old @mode is :asking(_, _) { identical(@game(), (old self).game()) }
-  }
-  claim every method except [begin, start, choose] {
-    if old @mode is :asking(_, _) or @mode is :asking(_, _) {
-      @road == old @road and @game().bridge == (old self).game().bridge
-    }
-  }
-
-  // No record is ever lowered, and one that a press raises waits to be saved.
-  claim if @road is some(road) {
-    road.score <= @scorebook.records.score and road.legs_closed() <= @scorebook.records.legs
-  }
-  claim every method { covers(@scorebook.records, old @scorebook.records) }
   claim every method except [merge_records, end_sync] { awaits_sync(old @scorebook, @scorebook) }
-
-spec fn is_stopped(mode: Mode) -> Bool { mode is :paused | :asking(_, _) }
-
-spec fn is_untouched(app: App) -> Bool {
-  bridge = app.game().bridge
-  is_unstarted(bridge, bridge.site, bridge.terms) and not has_drawn_verdict(app.playback)
-}
-
-// Whether a press counts, when the screen shows `seen`.
-spec fn takes_press(app: App, seen: Game) -> Bool {
-  app.mode is :playing and if app.resumed_at is some(resumed) { seen.time - resumed >= 1s }
-}
-
-// Whether a press left the best stars as they should be. Only the site that's being played can
-// gain any, and none are ever lost.
-spec fn keeps_best(before: App, after: App, earned: Int) -> Bool {
-  every site: Site {
-    after.best_stars(site)
-      == if before.mode is :playing and before.road is none and site == before.site() {
-        max(before.best_stars(site), earned)
-      } else {
-        before.best_stars(site)
-      }
-  }
-}
-
-// Whether a press left the road and its records as they should be. The bridge that it left has
-// `stars`, and the storm's clock had `time_left`.
-spec fn keeps_road(before: App, after: App, stars: Int, time_left: Duration) -> Bool {
-  (had, has) = (before.scorebook.records, after.scorebook.records)
-  was = before.road
-    else return after.road is none and has.score == had.score and has.legs == had.legs
-  now = after.road else return false
-  if stars > 0 and was.award is none {
-    is_scored(was, now, stars, (time_left.ms() + 999) / 1000)
-      and has.score == max(had.score, now.score)
-      and has.legs == max(had.legs, now.leg)
-  } else {
-    now.spares == was.spares - (after.game().bridge.lost - before.game().bridge.lost)
-      and (now.leg, now.score, now.award) == (was.leg, was.score, was.award)
-      and has == had
-  }
-}
-
-// Whether `app` is at the very start of an attempt.
-spec fn has_just_begun(app: App) -> Bool {
-  (bridge, time_left) = (app.game().bridge, app.game().time_left())
-  app.mode is :playing
-    and is_unstarted(bridge, bridge.site, bridge.terms)
-    and time_left == weather(bridge.site).storm
-}
 
 pub fn App.new(seed: u64) -> App {
   var seeds = random.new(seed)
