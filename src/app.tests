@@ -1,20 +1,4 @@
-import ./players { Playable }
-import ./survey
-
-// Plays until the arms are finished. With no aim, every segment is fixed straight.
-fn build(edit app: App, aims: Bool) {
-  app.start()
-  while app.game().bridge.is_building() {
-    target = if aims { survey.best_angle(app.game().bridge) } else { 0 }
-    while app.game().phase is not :swinging or (app.game().crane.angle - target).abs() > 1 {
-      app.step()
-    }
-
-    app.let_go()
-  }
-
-  app.step()
-}
+import ./players { Playable, place_straight, place_well, wait_for_swing }
 
 test "the list wraps around, with the road after the last site" {
   var app = App.new(1)
@@ -31,7 +15,7 @@ test "nothing moves before the start or during a pause" {
   app.step()
   expect app.game().time == 0s
   app.start()
-  while app.game().phase is not :swinging { app.step() }
+  wait_for_swing(edit app)
   app.pause(0s)
   before = copy app.game()
   app.step()
@@ -41,7 +25,10 @@ test "nothing moves before the start or during a pause" {
 
 test "a site keeps its best result through a worse attempt" {
   var app = App.new(1)
-  build(edit app, aims: true)
-  build(edit app, aims: false)
+  app.start()
+  place_well(edit app, 8)
+  app.start()
+  place_straight(edit app, 8)
+  expect app.game().bridge.status() is :missed
   expect app.best_stars(:creek) == 3 and app.best_stars(:falls) == 0
 }

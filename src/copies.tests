@@ -49,7 +49,8 @@ fn Window.press(edit self, keys: Str, expected: Str) {
 }
 
 // Closes the bridge by the angles on the screen. Its first joints zigzag by `wobble`, which spills
-// the coffee and leaves the tips where they were.
+// the coffee and leaves the tips where they were. It aims within 1 mm/m, so that the wobble decides
+// the stars.
 fn Window.build(edit self, site: Site, wobble: Int = 0) {
   var mirror = Bridge.new(site)
   for index in 0..site.span {

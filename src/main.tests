@@ -7,9 +7,10 @@ import tasks
 import unix { FakeTerminal }
 import extra/tui
 import ./game { tick_time }
-import ./players { Playable }
+import ./players {
+  Playable, place_straight, place_well, wait_for_best_angle, wait_for_end, wait_until,
+}
 import ./screens { number_after }
-import ./survey
 
 const warning = "Records aren't being saved."
 const farewell = "meet-in-the-middle: your new records weren't saved."
@@ -207,23 +208,13 @@ fn set_records_file(contents: Str) {
   io.save(records_path, contents)
 }
 
-// Waits for a good angle.
-fn App.aim(edit self) {
-  target = survey.best_angle(@game().bridge)
-  while @game().phase is not :swinging or (@game().crane.angle - target).abs() > 1 { @step() }
-}
-
 // A Space before the next tick closes Miller's Creek, by itself or as leg 1.
 fn App.about_to_close(is_on_road: Bool) -> App {
   var app = App.new(1)
   if is_on_road { app.choose(-1) }
   app.start()
-  for _ in 0..7 {
-    app.aim()
-    app.let_go()
-  }
-
-  app.aim()
+  place_well(edit app, 7)
+  wait_for_best_angle(edit app)
   app
 }
 
@@ -382,18 +373,16 @@ fn cause(trouble: Trouble, from: Duration, until: Duration) {
 fn App.on_last_drive() -> App {
   var app = App.about_to_close(is_on_road: true)
   app.let_go()
-  while app.game().phase is not :over { app.step() }
+  wait_for_end(edit app)
   app.note_verdict_drawn()
   app.go_on(0s)
-  for count in [1, 1, 11] {
+  for _ in 0..2 {
+    place_straight(edit app, 1)
     app.restart(0s)
-    for _ in 0..count {
-      while app.game().phase is not :swinging { app.step() }
-      app.let_go()
-    }
   }
 
-  while app.game().phase is not :driving { app.step() }
+  place_straight(edit app, 11)
+  wait_until(edit app, now => now.phase is :driving)
   app
 }
 
@@ -441,7 +430,7 @@ test "wherever the terminal stalls, no key that's typed meanwhile gets past the 
   if each(true, false) {
     Stdin.after(10ms, "\r")
   } else {
-    while app.game().phase_time < 7125ms { app.step() }
+    wait_until(edit app, now => now.phase_time == 7125ms)
   }
 
   stall = Stall.new(each(0ms, 5ms), each(200ms, 2s))
@@ -458,14 +447,10 @@ test "wherever the terminal stalls, no key that's typed meanwhile gets past the 
 }
 
 // Miller's Creek, with this many segments fixed at 0.
-fn App.built_straight(seed: u64, count: Int) -> App {
-  var app = App.new(seed)
+fn App.built_straight(count: Int) -> App {
+  var app = App.new(1)
   app.start()
-  for _ in 0..count {
-    while app.game().phase is not :swinging { app.step() }
-    app.let_go()
-  }
-
+  place_straight(edit app, count)
   app
 }
 
@@ -475,7 +460,7 @@ test "two presses of Enter in one read leave the verdict up, and a third starts 
   Stdin.after(3500ms, "\r")
   Stdin.after(4s, "q")
   (exit_code, screens) = tasks.all(
-    () => play(App.built_straight(1, 8)),
+    () => play(App.built_straight(8)),
     () => [screen_after(1900ms), screen_after(400ms), screen_after(1s)],
   )
 
@@ -488,8 +473,8 @@ test "two presses of Enter in one read leave the verdict up, and a third starts 
 test "Space during a stall on the frame that brings the storm fixes the angle before it" {
   run_as_written()
   sim.set_max_delay(0ms)  // The stall has to catch just that frame.
-  var app = App.built_straight(1, 1)
-  while app.game().time_left() > tick_time { app.step() }
+  var app = App.built_straight(1)
+  wait_until(edit app, now => now.time_left() == tick_time)
   angle = app.game().crane.angle
   expect angle.abs() <= 65
 

@@ -1,67 +1,98 @@
 // Simulated players, for the tests of several modules.
 import random
 import ./app { App }
-import ./arm { Angle }
+import ./arm { Angle, max_angle }
 import ./game { Game, tick_time }
 import ./site { Site }
 import ./survey
 
 const ticks_to_react = 28
 
-// What a test can play with no clock.
+// The crane can move by more than 1 mm/m in a tick, and so skips angles. It never gets past one
+// without coming this near, so a player with this margin needn't wait for a second pass.
+const first_pass_margin = 3
+
+// A Game, an App or a whole screen, all of which the helpers below can play.
 pub trait Playable {
+  current(self) -> read Game
   step(edit self)
   let_go(edit self)
 }
 
+pub Game is Playable {
+  fn current(self) -> read Game { self }
+  fn step(edit self) { @tick() }
+  fn let_go(edit self) { @release() }
+}
+
 // No key comes at the time of these ticks, so each counts as seen.
 pub App is Playable {
+  fn current(self) -> read Game { @game() }
   fn step(edit self) { @tick(-1s) }
   fn let_go(edit self) { @release(0s) }
 }
 
-pub fn wait_for_swing(edit current: Game) {
-  while current.phase is :settling { current.tick() }
+pub fn wait_until(edit player: any Playable, is_done: fn(Game) -> Bool) {
+  while not is_done(player.current()) { player.step() }
 }
 
-pub fn wait_for_end(edit current: Game) {
-  while current.phase is not :over { current.tick() }
+pub fn wait_for_swing(edit player: any Playable) {
+  wait_until(edit player, now => now.phase is not :settling)
 }
 
-// Waits until the swinging segment is within `margin` of `target`, or the swinging stops.
-pub fn wait_for_angle(edit current: Game, target: Int, margin: Int = 3) {
-  wait_for_swing(edit current)
-  while current.phase is :swinging and (current.crane.angle - target).abs() > margin {
-    current.tick()
+pub fn wait_for_end(edit player: any Playable) {
+  wait_until(edit player, now => now.phase is :over)
+}
+
+// Waits until a swinging segment `is_ready`, or the swinging stops.
+fn wait_for_segment(edit player: any Playable, is_ready: fn(Game) -> Bool) {
+  wait_for_swing(edit player)
+  wait_until(edit player, now => now.phase is not :swinging or is_ready(now))
+}
+
+pub fn wait_for_angle(edit player: any Playable, target: Int, margin: Int = first_pass_margin) {
+  wait_for_segment(edit player, now => (now.crane.angle - target).abs() <= margin)
+}
+
+// Waits for an angle that's near this one, and that the bolts can reach.
+pub fn wait_until_near(edit player: any Playable, angle: Angle) {
+  reach = max_angle - first_pass_margin
+  wait_for_angle(edit player, angle.clamp(-reach, reach))
+}
+
+pub fn wait_for_best_angle(edit player: any Playable) {
+  target = survey.best_angle(player.current().bridge)
+  wait_for_angle(edit player, target)
+}
+
+// Places a segment near each of these angles. Like the helpers below, it gives up if the storm
+// comes.
+pub fn place_near(edit player: any Playable, angles: [Angle]) {
+  for angle in angles {
+    wait_until_near(edit player, angle)
+    player.let_go()
   }
 }
 
-// Places this many segments as near to the best angle as the first pass allows.
-pub fn place_well(edit current: Game, count: Int) {
+pub fn place_well(edit player: any Playable, count: Int) {
   for _ in 0..count {
-    wait_for_angle(edit current, survey.best_angle(current.bridge))
-    current.release()
+    wait_for_best_angle(edit player)
+    player.let_go()
   }
 }
 
 // Lets go of this many segments as soon as each arrives, so that they're fixed straight.
-pub fn place_straight(edit current: Game, count: Int) {
+pub fn place_straight(edit player: any Playable, count: Int) {
   for _ in 0..count {
-    wait_for_swing(edit current)
-    current.release()
+    wait_for_swing(edit player)
+    player.let_go()
   }
 }
 
-// Waits for an angle that's near this one, and that the bolts can reach.
-pub fn wait_until_near(edit current: Game, angle: Angle) {
-  wait_for_angle(edit current, angle.clamp(-62, 62), margin: 3)
-}
-
-// Places a segment near each of these angles, unless the storm comes first.
-pub fn place_near(edit current: Game, angles: [Angle]) {
-  for angle in angles {
-    wait_until_near(edit current, angle)
-    current.release()
+pub fn drop_segments(edit player: any Playable, count: Int) {
+  for _ in 0..count {
+    wait_for_segment(edit player, now => now.crane.angle.abs() > max_angle)
+    player.let_go()
   }
 }
 
@@ -81,13 +112,6 @@ pub fn creek_game(angles: [Angle]) -> Game {
   panic("no seed offers those angles")
 }
 
-pub fn drop_segments(edit current: Game, count: Int) {
-  for _ in 0..count {
-    wait_for_angle(edit current, 72)
-    current.release()
-  }
-}
-
 // Plays to the end as a person might: it watches for a moment, aims for the best angle, and then
 // presses early or late by about `jitter`.
 pub fn play_with_jitter(site: Site, seed: u64, jitter: Duration) -> Game {
@@ -96,6 +120,7 @@ pub fn play_with_jitter(site: Site, seed: u64, jitter: Duration) -> Game {
     wait_for_swing(edit current)
     for _ in 0..ticks_to_react { current.tick() }
 
+    // The margin is narrow, so that the error comes from the jitter.
     var on_time = copy current
     wait_for_angle(edit on_time, survey.best_angle(current.bridge), margin: 2)
     error = rng.normal() * jitter.float_seconds() / tick_time.float_seconds()

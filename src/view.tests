@@ -1,12 +1,14 @@
 // A Session runs the view with no terminal.
 import ./game { Game }
-import ./players { Playable }
+import ./players {
+  Playable, drop_segments, place_near, place_straight, place_well, wait_for_angle,
+  wait_for_best_angle, wait_for_end, wait_until,
+}
 import ./samples { level_creek }
-import ./screens { cells_of }
+import ./screens { cells_of, number_after }
 import ./site { Site, tolerance }
 import ./records { Records, no_records }
 import ./road { Road }
-import ./survey
 import ./arm
 import ./bridge { Bridge }
 import ./truck
@@ -53,23 +55,28 @@ fn Player.wait(edit self, time: Duration) {
   }
 }
 
-// Ticks without drawing, which is much quicker.
-fn Player.skip_until(edit self, is_done: fn(Game) -> Bool) {
-  while not is_done(@app.game()) { @app.step() }
-  _ = @screen()
+// It waits without drawing, which is much quicker, and lets go by Space on a frame that it has
+// drawn.
+Player is Playable {
+  fn current(self) -> read Game { @app.game() }
+  fn step(edit self) { @app.step() }
+
+  fn let_go(edit self) {
+    _ = @screen()
+    @press(" ")
+  }
 }
 
-fn Player.place_at(edit self, target: Int) {
-  @skip_until(now => now.phase is :swinging and (now.crane.angle - target).abs() <= 1)
-  @press(" ")
+// Draws only the frame that it stops on.
+fn Player.skip_until(edit self, is_done: fn(Game) -> Bool) {
+  wait_until(edit self, is_done)
+  _ = @screen()
 }
 
 // With no aim, every segment is fixed straight.
 fn Player.finish_arms(edit self, aims: Bool) {
-  while @app.game().bridge.is_building() {
-    @place_at(if aims { survey.best_angle(@app.game().bridge) } else { 0 })
-  }
-
+  count = @app.game().bridge.still_needed()
+  if aims { place_well(edit self, count) } else { place_straight(edit self, count) }
   @skip_until(now => now.phase is :driving)
 }
 
@@ -86,7 +93,7 @@ test "the arrows choose a site, and Space starts its clock" {
 test "p pauses and resumes, r starts again, and Escape goes back to the sites" {
   var player = Player.new()
   player.press(" ")
-  player.place_at(30)
+  place_near(edit player, [30])
   player.press("p")
   paused_at = player.app.game().time
   player.wait(100ms)
@@ -123,11 +130,7 @@ test "the game waits while the window is too small" {
 }
 
 // The number that follows this title on the screen.
-fn Player.reading(edit self, title: Str) -> Int? {
-  screen = @screen()
-  rest = try screen.cut_text(title).1
-  (try rest.words().first()).to_int()
-}
+fn Player.reading(edit self, title: Str) -> Int? { number_after(@screen(), title) }
 
 test "Space fixes the angle that's on the screen, even between two ticks" {
   var player = Player.new()
@@ -182,7 +185,7 @@ test "on a terminal that can't keep up, the game slows down and skips nothing" {
 test "the last segment closes the bridge exactly when the gaps shown are within the tolerance shown" {
   var player = Player.new(), outcomes = Set<Bool>()
   player.press(" ")
-  for _ in 0..7 { player.place_at(survey.best_angle(player.app.game().bridge)) }
+  place_well(edit player, 7)
   player.skip_until(now => now.phase is :swinging)
   expect player.screen().contains("tolerance ±150") and player.screen().contains("tolerance ±20")
   for _ in 0..210 {
@@ -205,7 +208,7 @@ test "the header counts the supply and the time, and a dropped segment is announ
   player.press(" ")
   expect player.screen().contains("Supply 12 ■■■■■■■■□□□□ 4 spare")
   expect player.screen().contains("Storm in 1:15")
-  player.place_at(70)
+  drop_segments(edit player, 1)
   expect player.screen().contains("Supply 11 ■■■■■■■■□□□ 3 spare")
   expect player.screen().contains("in the river")
 }
@@ -222,7 +225,7 @@ test "the picture shows the segment rocking, and the forecast with it" {
   var player = Player.new(), pictures = Set<Text>()
   player.press(" ")
   for angle in [-40, 0, 40] {
-    player.skip_until(now => now.phase is :swinging and (now.crane.angle - angle).abs() <= 1)
+    wait_for_angle(edit player, angle)
     picture = player.screen().lines()[1..19].join("\n")
     expect picture.contains("▄█▄") and picture.contains("⠉⠉")
     pictures.add(picture.replace("~", " "))
@@ -331,7 +334,7 @@ test "an unfinished bridge says what stopped it" {
   drops = each(0, 5)
   var player = Player.new()
   player.press(" ")
-  for _ in 0..drops { player.place_at(70) }
+  drop_segments(edit player, drops)
   player.skip_until(now => now.phase is :over)
   expect player.screen().contains(if drops == 0 { "THE STORM IS HERE" } else { "TOO FEW SEGMENTS" })
   expect player.screen().contains("still needs 8 segments")
@@ -381,10 +384,7 @@ test "any play can be drawn in a window of any size" (
 test "the stars are kept, however soon after the last segment the player leaves" {
   var player = Player.new()
   player.press(" ")
-  while player.app.game().bridge.is_building() {
-    player.place_at(survey.best_angle(player.app.game().bridge))
-  }
-
+  place_well(edit player, 8)
   player.press(each(escape, "r"))
   expect player.app.best_stars(:creek) == 3
 }
@@ -415,7 +415,7 @@ test "a window that's too small takes no presses, and the game goes on when it g
 test "only the keys that say so end an attempt or change its bridge" {
   var player = Player.new()
   player.press(" ")
-  player.place_at(32)
+  place_near(edit player, [32])
   moment = each("settling", "swinging", "driving", "over")
   if moment == "swinging" { player.skip_until(now => now.phase is :swinging) }
   if moment == "driving" or moment == "over" { player.finish_arms(aims: false) }
@@ -445,7 +445,7 @@ test "the whole screen shows the tolerances of the site that was chosen" {
 test "Space fixes the last segment, even if the overdue tick would bring the storm" {
   var player = Player.new()
   player.press(" ")
-  for _ in 0..7 { player.place_at(survey.best_angle(player.app.game().bridge)) }
+  place_well(edit player, 7)
   player.skip_until(now => now.time_left() == tick_time)
   seen = player.reading("Angle") else panic("no angle is shown")
   expect seen.abs() <= 65 and player.screen().contains("Last segment!")
@@ -480,8 +480,8 @@ test "a key that comes with an overdue tick does what it did just before, whatev
   match each(Turn.all) {
     :swing => {}
     :storm => early.skip_until(now => now.phase is :swinging)
-    :shortage => for _ in 0..5 { early.place_at(70) }
-    :drive => for _ in 0..8 { early.place_at(0) }
+    :shortage => drop_segments(edit early, 5)
+    :drive => place_straight(edit early, 8)
     :verdict => early.finish_arms(aims: each(true, false))
   }
 
@@ -519,7 +519,8 @@ test "the last row lists just the keys that do something" {
 fn Player.watching(angle: Int) -> Player {
   var player = Player.new()
   player.press(" ")
-  player.skip_until(now => now.phase is :swinging and (now.crane.angle - angle).abs() <= 1)
+  wait_for_angle(edit player, angle)
+  _ = player.screen()
   player
 }
 
@@ -554,7 +555,7 @@ test "Space right after a resume drops nothing in the river" {
 }
 
 test "Space works again on the frame that ends the second, at the angle that it shows" {
-  var player = Player.watching(60)
+  var player = Player.watching(62)  // A second later, it's back within the bolts' reach.
   expect player.screen().contains("Storm in 1:11")
   left_at_pause = player.app.game().time_left()
   player.pause_and_resume()
@@ -610,7 +611,7 @@ test "each resume starts the second afresh" {
 test "the storm can arrive within the second" {
   var player = Player.new()
   player.press(" ")
-  for _ in 0..7 { player.place_at(survey.best_angle(player.app.game().bridge)) }
+  place_well(edit player, 7)
   player.skip_until(now => now.time_left() == 500ms)
   player.pause_and_resume()
   for _ in 0..20 {
@@ -651,7 +652,7 @@ test "pauses that end a second before the next press change nothing" {
   steady.press(" ")
   pausing.press(" ")
   for segment in 0..8 {
-    steady.place_at(survey.best_angle(steady.app.game().bridge))
+    place_well(edit steady, 1)
     pressed_at = steady.app.game().time
     if segment is 0 | 3 | 7 {
       pausing.skip_until(now => now.time == pressed_at - 1s)
@@ -793,10 +794,6 @@ fn Player.help(edit self) -> Text {
   lines[lines.size - 1].trim()
 }
 
-fn Player.drop_segments(edit self, count: Int) {
-  for _ in 0..count { @place_at(70) }
-}
-
 // Whether this key leaves the game and the screen as they are.
 fn Player.ignores(edit self, key: Str) -> Bool {
   (screen, time) = (@screen(), @app.game().time)
@@ -825,8 +822,8 @@ test "Enter goes from a closed bridge at the last site to the road's entry" {
 
 test "r rebuilds a leg at any point before it closes, and fallen segments stay lost" {
   var player = Player.on_road()
-  player.drop_segments(1)
-  player.place_at(0)
+  drop_segments(edit player, 1)
+  place_near(edit player, [0])
   moment = each("settling", "swinging", "paused", "driving", "missed", "storm")
   if moment == "swinging" { player.skip_until(now => now.phase is :swinging) }
   if moment == "paused" { player.press("p") }
@@ -842,7 +839,7 @@ test "r rebuilds a leg at any point before it closes, and fallen segments stay l
 
 test "with fewer than 2 spares, r does nothing until the last verdict" {
   var player = Player.on_road()
-  player.drop_segments(3)
+  drop_segments(edit player, 3)
   player.press("p")
   expect player.help() == "p resume  escape sites  q quit" and player.ignores("r")
   player.press("p")
@@ -857,7 +854,7 @@ test "with fewer than 2 spares, r does nothing until the last verdict" {
 
 test "a key that comes with an overdue tick can't dismiss the road's last verdict" {
   var player = Player.on_road()
-  player.drop_segments(each(3, 5))
+  drop_segments(edit player, each(3, 5))
   player.skip_until(now => after_tick(now).phase is :over)
   player.session.advance(tick_time)
   keys = each("r", "\r", "p")
@@ -881,22 +878,6 @@ test "Escape and y abandon the road" {
   expect player.shows(["Leg 1 of 15", "4 spare"]) and player.reading("Score") == 0
 }
 
-// These play without drawing. They give up if the storm comes.
-fn App.release_when(edit self, is_ready: fn(Game) -> Bool) {
-  while @game().phase is :settling or (@game().phase is :swinging and not is_ready(@game())) {
-    @step()
-  }
-
-  @let_go()
-}
-
-fn App.place_well(edit self, count: Int) {
-  for _ in 0..count {
-    target = survey.best_angle(@game().bridge)
-    @release_when(now => (now.crane.angle - target).abs() <= 2)
-  }
-}
-
 // Searches the crane's passes for a way to fix just these angles, and finish with `seconds` on the
 // clock if that's given. If there's no way, nothing changes.
 fn App.place_exactly(edit self, angles: [arm.Angle], seconds: Int? = none) -> Bool {
@@ -918,15 +899,11 @@ fn App.place_exactly(edit self, angles: [arm.Angle], seconds: Int? = none) -> Bo
   false
 }
 
-fn App.wait_for_verdict(edit self) {
-  while @game().phase is not :over { @step() }
-}
-
 fn App.travel_to(edit self, leg: Int) {
   while @road is some(current) and current.leg < leg {
-    @place_well(@site().span)
+    place_well(edit self, @site().span)
     expect @game().bridge.status() is :closed
-    @wait_for_verdict()
+    wait_for_end(edit self)
     @note_verdict_drawn()
     @go_on(0s)
   }
@@ -979,7 +956,8 @@ test "two rebuilds use up the spares, and then the storm or a fall ends the road
   var player = Player.after_first_leg()
   player.skip_until(now => now.phase is :over)
   player.press("\r")
-  for angle in [0, 0, 70] { player.place_at(angle) }
+  place_straight(edit player, 2)
+  drop_segments(edit player, 1)
   expect player.shows(["Supply 13 ■■■■■■■■■□□□□ 4 spare"])
   player.press("r")
   expect player.shows(["Supply 13 ■■■■■■■■■■■□□ 2 spare", "Storm in 1:10"])
@@ -992,7 +970,7 @@ test "two rebuilds use up the spares, and then the storm or a fall ends the road
   expect player.shows(["Supply 11 ■■■■■■■■■■■ 0 spare"]) and player.ignores("r")
 
   (drops, cause) = each((0, "THE STORM IS HERE"), (1, "TOO FEW SEGMENTS ARE LEFT"))
-  player.drop_segments(drops)
+  drop_segments(edit player, drops)
   player.skip_until(now => now.phase is :over)
   expect player.shows([cause, "THE ROAD ENDS", "1 leg closed, for a score of 505. New record!"])
   expect player.shows(["A rebuild would cost 2 spares, and you have none.", " 0 spare"])
@@ -1056,12 +1034,13 @@ test "closing leg 15 opens the road, and scores the spares in hand" {
   var start = Player.on_road()
   var player = Player.after((edit app) => {
     app.travel_to(14)
-    for _ in 0..drops { app.release_when(now => now.crane.angle.abs() > 65) }
+    drop_segments(edit app, drops)
     app.travel_to(15)
     start.app = app
-    app.place_well(13)
-    target = survey.best_angle(app.game().bridge)
-    app.release_when(now => (now.crane.angle - target).abs() <= 2 and now.seconds_left() == 20)
+    place_well(edit app, 13)
+    wait_until(edit app, now => now.seconds_left() <= 20)
+    wait_for_best_angle(edit app)
+    if app.game().seconds_left() == 20 { app.let_go() }
   })
 
   expect start.shows(["Thunder Gorge", supply, "Storm in 0:55", "±30", "±5"])
@@ -1083,7 +1062,7 @@ test "closing leg 15 opens the road, and scores the spares in hand" {
 
 // Drops segments until too few are left.
 fn Player.give_up(edit self) {
-  while @app.game().bridge.is_building() { @place_at(70) }
+  while @app.game().bridge.is_building() { drop_segments(edit self, 1) }
   @skip_until(now => now.phase is :over)
 }
 
@@ -1249,14 +1228,14 @@ table road_key(key: RoadKey) -> Str {
 }
 
 fn App.work(edit self, work: Work) {
-  if work is :fall { @release_when(now => now.crane.angle.abs() > 65) }
+  if work is :fall { drop_segments(edit self, 1) }
   while work is :aim | :droop | :aim_and_wait
       and @game().bridge.is_building()
       and @game().phase is not :over {
-    if work is :droop { @release_when(_ => true) } else { @place_well(1) }
+    if work is :droop { place_straight(edit self, 1) } else { place_well(edit self, 1) }
   }
 
-  if work is :wait | :aim_and_wait { @wait_for_verdict() }
+  if work is :wait | :aim_and_wait { wait_for_end(edit self) }
 }
 
 test "whatever is pressed on the road, the header agrees with a ledger" (
@@ -1294,7 +1273,7 @@ fn Player.on_second_leg() -> Player {
 
 fn Player.rebuild_twice(edit self) {
   for _ in 0..2 {
-    @place_at(0)
+    place_straight(edit self, 1)
     @press("r")
   }
 }
@@ -1308,7 +1287,7 @@ test "Escape and q don't ask before leg 1 has closed, or at a site by itself" {
   var player = Player.new()
   (keys, segments) = each((left + " ", 3), (left + " ", 7), (right + " ", 3), (right + " ", 11))
   player.press(keys)
-  player.app.place_well(segments)
+  place_well(edit player.app, segments)
   key = each(escape, "q")
   player.press(key)
   expect player.has_left_by(key)
@@ -1317,7 +1296,7 @@ test "Escape and q don't ask before leg 1 has closed, or at a site by itself" {
 test "the question stops the swing and the storm, and n goes on from there" {
   set_time_limit(120s)
   var player = Player.on_second_leg()
-  player.app.place_well(2)
+  place_well(edit player.app, 2)
   player.skip_until(now => now.seconds_left() <= 62)
   expect player.shows(["Segment 2 of 6 on the left.", "Storm in 1:02"])
   before = copy player.app.game()
@@ -1407,11 +1386,11 @@ test "Escape and q ask until the road's last verdict is up, and then act at once
   if ending is not :closed { player.rebuild_twice() }
   match ending {
     :storm => expect player.shows([" 1 spare"])
-    :short => player.drop_segments(2)
+    :short => drop_segments(edit player, 2)
     :missed => player.finish_arms(aims: false)
     :closed => {
       player.app.travel_to(15)
-      player.app.place_well(14)
+      place_well(edit player.app, 14)
     }
   }
 
@@ -1513,7 +1492,7 @@ test "r does nothing on a leg until a segment has been let go, so a slip pays fo
   var player = Player.on_second_leg()
   expect player.help() == "space fix the segment  p pause  escape sites  q quit"
   expect player.ignores("r")
-  player.app.place_well(2)
+  place_well(edit player.app, 2)
   gap = each(0ms, 125ms)
   for _ in 0..3 {
     player.press("r")
@@ -1528,7 +1507,7 @@ test "r does nothing on a leg until a segment has been let go, so a slip pays fo
 
 test "r rebuilds after a fall, and on a verdict with nothing let go" {
   var player = Player.on_second_leg()
-  player.drop_segments(1)
+  drop_segments(edit player, 1)
   player.press("r")
   expect player.shows(["Supply 13 ", " 2 spare"])
   player.skip_until(now => after_tick(now).phase is :over)
@@ -1681,7 +1660,7 @@ test "the letters work with Caps Lock on, and the help keeps the small ones" {
   expect player.shows([question]) and player.help() == "y abandon and quit  n stay  escape stay"
   player.press("N")
   player.wait(1s)
-  player.place_at(0)
+  place_near(edit player, [0])
   player.press("R")
   expect player.shows(["Supply 14 ", " 3 spare"])
 
@@ -1702,7 +1681,7 @@ type Scene = list | swing | pause | asked | drive | verdict | last_verdict | sma
 fn Player.at_scene(scene: Scene) -> Player {
   var player = Player.at(:first_leg)
   player.app.travel_to(2)
-  player.app.place_well(1)
+  place_well(edit player.app, 1)
   player.skip_until(now => now.phase is :swinging)
   match scene {
     :list => player.app.choose(0)
