@@ -6,21 +6,16 @@ import server/scenarios {
 import extra/tui
 import ./arm { Angle }
 import ./bridge { Bridge }
+import ./keys { escape, left, right }
 import ./main
-import ./screens { number_after }
+import ./records_paths { records_folder, records_path, state_home }
+import ./screens { farewell, number_after, question, warning }
 import ./site { Site }
 import ./survey
 
-const records_path = "state/meet-in-the-middle/records.json"
-const warning = "Records aren't being saved."
-const question = "Abandon the road? You can't come back to it."
-const left = "\x1b[D"
-const right = "\x1b[C"
-const escape = "\x1b"
-
 fn on_machine(story: fn()) {
   run_as_written()
-  scenarios.run(main.main, autostart: false, settings: ["XDG_STATE_HOME=state"], story)
+  scenarios.run(main.main, autostart: false, settings: ["XDG_STATE_HOME={state_home}"], story)
 }
 
 // `seen` counts the bytes of output that `pane` has been given.
@@ -81,7 +76,7 @@ fn Window.build(edit self, site: Site, wobble: Int = 0) {
 }
 
 fn has_records_folder() -> Bool {
-  main_host().edit_disk(disk => disk.is_folder("state/meet-in-the-middle"))
+  main_host().edit_disk(disk => disk.is_folder(records_folder))
 }
 
 test "--help prints the usage, an operand is refused, and only a game makes the folder"
@@ -249,6 +244,6 @@ test "the game speaks up even if a signal comes during its last try at saving" w
     wait(100ms)
     set_disk_fault(:ok)
     expect window.process.wait_for_exit(5s) == 130
-    expect window.process.stderr().contains("meet-in-the-middle: your new records weren't saved.")
+    expect window.process.stderr().contains(farewell)
   })
 }

@@ -5,8 +5,7 @@ import tasks
 import server/scenarios { check_all_or_nothing, check_concurrent, read_file, run_command }
 import ./records { Records, no_records }
 import ./records_file { save }
-
-const path = "state/meet-in-the-middle/records.json"
+import ./records_paths { records_path, state_home }
 
 // Stands for a copy of the game, whose only record is three stars at the site that it's given.
 fn save_stars() -> u8 {
@@ -22,7 +21,7 @@ fn save_stars() -> u8 {
 }
 
 fn on_machine(story: fn()) {
-  scenarios.run(save_stars, autostart: false, settings: ["XDG_STATE_HOME=state"], story)
+  scenarios.run(save_stars, autostart: false, settings: ["XDG_STATE_HOME={state_home}"], story)
 }
 
 test "a kill or a failing disk at any point of a save loses nothing" with scenarios {
@@ -46,7 +45,7 @@ test "whatever fails while three copies save, every record that was saved stays"
     expect run_command("3").exit_code == 0
     exits = simulate(() => tasks.map_index(3, site => run_command("{site}").exit_code))
     expect run_command("4").exit_code == 0
-    best = json.decode_saved<Records>(read_file(path) else panic("the file is gone"))
+    best = json.decode_saved<Records>(read_file(records_path) else panic("the file is gone"))
     expect best.stars[3] == 3 and best.stars[4] == 3
     for site, exit in exits { expect exit != 0 or best.stars[site] == 3 }
   })

@@ -7,13 +7,12 @@ import tasks
 import unix { FakeTerminal }
 import extra/tui
 import ./game { tick_time }
+import ./keys { escape, left }
 import ./players {
   Playable, place_straight, place_well, wait_for_best_angle, wait_for_end, wait_until,
 }
-import ./screens { number_after }
-
-const warning = "Records aren't being saved."
-const farewell = "meet-in-the-middle: your new records weren't saved."
+import ./records_paths { records_folder, records_path, state_home }
+import ./screens { farewell, number_after, question, warning }
 
 with Env = FakeEnv.new(),
   Fs, Disk, FileInfo, FileControl = FakeDisk.new(),
@@ -198,12 +197,10 @@ test "with no home folder, the list says that records aren't being saved" {
   expect main() == 0 and last_screen().contains(warning)
 }
 
-const records_folder = "/state/meet-in-the-middle"
-const records_path = "/state/meet-in-the-middle/records.json"
 const blank_records = `{"stars":[0,0,0,0,0],"score":0,"legs":0}`
 
 fn set_records_file(contents: Str) {
-  Env.vars["XDG_STATE_HOME"] = "/state"
+  Env.vars["XDG_STATE_HOME"] = state_home
   io.make_folders(records_folder)
   io.save(records_path, contents)
 }
@@ -302,10 +299,11 @@ test "SIGTERM leaves time to speak up, however many saves are waiting for their 
   set_records_file(blank_records)
 
   // `io.update` takes its turn by locking these bytes of this file.
-  turn = io.open_to_write("/state/meet-in-the-middle/.records.json.9847ccc8ff8d5b87.saving~")
+  folder: Path = records_folder
+  turn = io.open_to_write("{folder}/.records.json.9847ccc8ff8d5b87.saving~")
   expect Disk.lock(turn.handle, 1 << 62, 2, :exclusive) is :done
   Stdin.after(0s, " ")
-  Stdin.after(15s, "\r\x1b[D\x1b[D\r")
+  Stdin.after(15s, "\r{left}{left}\r")
   Signals.after(15100ms, :term)
   _ = play(App.about_to_close(is_on_road: false))
   expect Log.lines.last() == farewell and io.read_text(records_path) == blank_records
@@ -406,7 +404,7 @@ test "Enter and q on a frozen screen ask, and the road still comes to its verdic
   (exit_code, seen) =
     tasks.all(() => with Stdout = stall { play(App.on_last_drive()) }, () => screen_after(4s))
 
-  expect exit_code == 130 and seen.contains("Abandon the road?")
+  expect exit_code == 130 and seen.contains(question)
   expect last_screen().contains("THE ROAD ENDS")
 }
 
@@ -435,14 +433,14 @@ test "wherever the terminal stalls, no key that's typed meanwhile gets past the 
 
   stall = Stall.new(each(0ms, 5ms), each(200ms, 2s))
   (keys, asks) =
-    each(("\r".repeat(4200), false), ("r\rr", false), ("\rqn\rq", true), ("\r\x1b", true))
+    each(("\r".repeat(4200), false), ("r\rr", false), ("\rqn\rq", true), ("\r{escape}", true))
 
   Stdin.after(100ms, keys)
   if asks { Stdin.after(3s, "n\r") }
   Stdin.after(4s, "q")
   (exit_code, seen) = tasks.all(() => with Stdout = stall { play(app) }, () => screen_after(2500ms))
 
-  expect seen.contains("Abandon the road?") == asks
+  expect seen.contains(question) == asks
   expect exit_code == 0 and last_screen().contains("THE ROAD ENDS")
 }
 

@@ -1,11 +1,11 @@
 import system { FakeDisk, FakeEnv }
+import ./records_paths { records_path, state_home }
 
-const path = "/state/meet-in-the-middle/records.json"
 const some_records = Records { stars: [3, 0, 1, 0, 2], score: 505, legs: 1 }
 
 with Fs, Disk, FileInfo, FileControl = FakeDisk.new(),
   Env = FakeEnv {
-    vars: Map.of_pairs([("XDG_STATE_HOME", "/state"), ("HOME", "/ann")]),
+    vars: Map.of_pairs([("XDG_STATE_HOME", state_home), ("HOME", "/ann")]),
     arguments: [],
   }
 
@@ -13,7 +13,7 @@ test "a missing file means no records, and a save makes its folders" {
   expect load() == no_records
   save(some_records)
   expect load() == some_records
-  expect io.read_text(path) == `{"stars":[3,0,1,0,2],"score":505,"legs":1}`
+  expect io.read_text(records_path) == `{"stars":[3,0,1,0,2],"score":505,"legs":1}`
 }
 
 test "the file is in the home folder if XDG_STATE_HOME is unset or empty" {
@@ -25,6 +25,12 @@ test "the file is in the home folder if XDG_STATE_HOME is unset or empty" {
 
   save(some_records)
   expect io.list_names("/ann/.local/state/meet-in-the-middle") == ["records.json"]
+}
+
+test "XDG_STATE_HOME may be a relative path" {
+  Env.vars["XDG_STATE_HOME"] = "state"
+  save(some_records)
+  expect io.list_names("state/meet-in-the-middle") == ["records.json"] and load() == some_records
 }
 
 test "the file keeps the better of each record" (first: Records, second: Records) {
@@ -54,10 +60,10 @@ test "a damaged file is left as it is" {
   )
 
   io.make_folders(folder())
-  io.save(path, contents)
+  io.save(records_path, contents)
   expect load() fails json.Error { .. }
   expect save(Records { ..some_records, score: 900 }) fails json.Error { .. }
-  expect io.read_text(path) == contents
+  expect io.read_text(records_path) == contents
 }
 
 test "a power cut during a save leaves the old records or the new ones" {
@@ -79,13 +85,13 @@ test "a power cut during a save leaves the old records or the new ones" {
 
 test "a pipe in the file's place is refused, and not waited for" {
   io.make_folders(folder())
-  file_details.make_pipe(path, 0o600)
+  file_details.make_pipe(records_path, 0o600)
   expect load() fails io.Error { reason: :not_file, .. }
 }
 
 test "a read-only file is loaded, and a save fails even with nothing to add" {
   save(some_records)
-  file_details.chmod(path, 0o444)
+  file_details.chmod(records_path, 0o444)
   expect save(each(some_records, Records { ..some_records, score: 900 })) fails io.Error {
     reason: :denied,
     ..,
@@ -105,7 +111,7 @@ type Obstacle =
   | read_only_folder
 
 fn put_in_the_way(obstacle: Obstacle) {
-  size = io.read(path).size
+  size = io.read(records_path).size
   match obstacle {
     :nothing => {}
     :no_room => Fs.free_bytes = 0
@@ -113,7 +119,7 @@ fn put_in_the_way(obstacle: Obstacle) {
     :file_size_limit => Fs.max_file_size = size
     :failing_writes => Fs.write_errors_one_in = 1
     :failing_syncs => Fs.syncs_before_failure = 0
-    :read_only_file => file_details.chmod(path, 0o444)
+    :read_only_file => file_details.chmod(records_path, 0o444)
     :read_only_folder => file_details.chmod(folder(), 0o555)
   }
 }
@@ -127,12 +133,12 @@ fn can_save(mine: Records) -> Bool {
 test "a save with nothing to add works exactly when one with a new record would" {
   had = each(no_records, some_records)
   save(had)
-  before = io.read(path)
+  before = io.read(records_path)
   obstacle = each(Obstacle.all)
   put_in_the_way(obstacle)
 
   could_save = can_save(had)
-  expect io.read(path) == before
+  expect io.read(records_path) == before
   expect could_save == can_save(Records { stars: [3; 5], score: 11_000, legs: 15 })
   expect could_save == (obstacle is :nothing)
 }

@@ -2,6 +2,12 @@
 import extra/tui { Frame, Style }
 import ./color { Rgb }
 
+// The messages that several files look for.
+pub const steady_advice = "Steady... Space works again in a moment."
+pub const question = "Abandon the road? You can't come back to it."
+pub const warning = "Records aren't being saved."
+pub const farewell = "meet-in-the-middle: your new records weren't saved."
+
 pub data Cell { glyph: Char, style: Style }
 
 pub fn Cell.has_ink(self, ink: Rgb) -> Bool { @style.color == ink.for_terminal() }

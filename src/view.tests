@@ -1,24 +1,18 @@
 // A Session runs the view with no terminal.
 import ./game { Game }
+import ./keys { escape, left, right }
 import ./players {
   Playable, drop_segments, place_near, place_straight, place_well, wait_for_angle,
   wait_for_best_angle, wait_for_end, wait_until,
 }
 import ./samples { level_creek }
-import ./screens { cells_of, number_after }
+import ./screens { cells_of, number_after, question, steady_advice, warning }
 import ./site { Site, tolerance }
 import ./records { Records, no_records }
 import ./road { Road }
 import ./arm
 import ./bridge { Bridge }
 import ./truck
-
-const left = "\x1b[D"
-const right = "\x1b[C"
-const escape = "\x1b"
-
-const steady_advice = "Steady... Space works again in a moment."
-const question = "Abandon the road? You can't come back to it."
 
 type Player { app: App, session: ui.Session, support: ColorSupport = :true_color }
 
@@ -1108,9 +1102,9 @@ test "a road that scores nothing is no record" {
 test "the list has room for its warning in the smallest window" {
   var player = Player.new((min_columns, min_rows))
   player.press(right.repeat(each(0..6)))
-  expect not player.shows(["Records aren't being saved."])
+  expect not player.shows([warning])
   player.app.end_sync(has_worked: false)
-  expect player.shows(["╭", "Records aren't being saved.", "╰"])
+  expect player.shows(["╭", warning, "╰"])
 }
 
 test "every verdict warns while the last save has failed, and hides nothing for it" {
@@ -1143,7 +1137,7 @@ test "every verdict warns while the last save has failed, and hides nothing for 
   (was, now) = (before.lines(), after.lines())
   bottom = was.find_where(line => line.contains("╰")) else panic("there's no card")
   expect now[..bottom] == was[..bottom] and now[bottom + 2..] == was[bottom + 2..]
-  expect now[bottom].contains("Records aren't being saved.") and now[bottom + 1].contains("╰")
+  expect now[bottom].contains(warning) and now[bottom + 1].contains("╰")
   expect boards(after) == boards(before) and after.contains("████▙▖") == before.contains("████▙▖")
 
   player.app.end_sync(has_worked: true)
@@ -1154,7 +1148,7 @@ test "the first leg's verdict has its gains and the warning in the smallest wind
   var player = Player.after_first_leg()
   player.app.end_sync(has_worked: false)
   player.skip_until(now => now.phase is :over)
-  expect player.shows(["You gain 505 points and a spare.", "Records aren't being saved."])
+  expect player.shows(["You gain 505 points and a spare.", warning])
 }
 
 test "a record that another copy sets counts for the next road, and not for this one" {
@@ -1560,7 +1554,7 @@ table AnyKey | typed: Str {
   enter      | "\r"
   p          | "p"
   r          | "r"
-  escape     | "\x1b"
+  escape     | escape
   q          | "q"
   y          | "y"
   n          | "n"
