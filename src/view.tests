@@ -1,6 +1,6 @@
 // A Session runs the view with no terminal.
 import ./game { Game }
-import ./keys { escape, left, right }
+import ./keys { Key, escape, left, right }
 import ./players {
   Playable, drop_segments, place_near, place_straight, place_well, wait_for_angle,
   wait_for_best_angle, wait_for_end, wait_until,
@@ -713,21 +713,15 @@ test "a pause leaves the advice and the gauges as they were" {
   expect player.screen().lines()[19..23] == before.lines()[19..23]
 }
 
-// Keys that come together. If `is_with_tick`, a tick that hasn't been drawn comes with them.
-type Keys = space | two_spaces | p | p_space | space_p | p_p_space
+type SpaceOrP = Key where it is :space | :p
+type Burst = List<SpaceOrP> where 1 <= it.size <= 3
 type Ticks = Int where 0 <= it <= 45
-data Step { wait: Ticks, keys: Keys, is_with_tick: Bool }
 
-table typed(keys: Keys) -> Str {
-  :space      => " "
-  :two_spaces => "  "
-  :p          => "p"
-  :p_space    => "p "
-  :space_p    => " p"
-  :p_p_space  => "pp "
-}
+// Keys that come together. If `is_with_tick`, a tick that hasn't been drawn comes with them.
+data Step { wait: Ticks, keys: Burst, is_with_tick: Bool }
 
-// The ticket's rule, on a game that's never told of a pause. `locked` counts ticks.
+// The rules on a pause and the second after it, on a game that's never told of a pause. It's
+// written from NOTES.md, and shares no code with App. `locked` counts ticks.
 type Model { game: Game, is_paused: Bool = false, locked: Int = 0 }
 
 fn Model.tick(edit self) {
@@ -737,13 +731,17 @@ fn Model.tick(edit self) {
 }
 
 // Every key goes by the frame before the tick, and a pause stops on that frame.
-fn Model.press(edit self, keys: Str, is_with_tick: Bool) {
-  if keys.starts_with(" ") and not @is_paused and @locked == 0 { @game.release() }
-  if is_with_tick and not keys.contains("p") { @tick() }
-  for _ in 0..keys.count("p") {
-    if @is_paused { @locked = 40 }
-    @is_paused = not @is_paused
+fn Model.press(edit self, keys: Burst, is_with_tick: Bool) {
+  for key in keys {
+    if key is :p {
+      if @is_paused { @locked = 40 }
+      @is_paused = not @is_paused
+    } else if not @is_paused and @locked == 0 {
+      @game.release()
+    }
   }
+
+  if is_with_tick and not keys.has(:p) { @tick() }
 }
 
 // These few steps can't bring the storm or finish the arms.
@@ -760,8 +758,8 @@ test "any mix of pauses and presses agrees with a game that was never paused" (s
     is_held_up = model.game.phase is :swinging and model.locked > 0
     expect (player.advice() == steady_advice) == is_held_up
     if step.is_with_tick { player.session.advance(tick_time) }
-    player.press(typed(step.keys))
-    model.press(typed(step.keys), step.is_with_tick)
+    player.press(step.keys.map(key => key.typed).join(""))
+    model.press(step.keys, step.is_with_tick)
 
     shown = player.app.game()
     expect shown.bridge == model.game.bridge and shown.crane.angle == model.game.crane.angle
@@ -1165,7 +1163,8 @@ test "a record that another copy sets counts for the next road, and not for this
   expect player.shows(["New record!"]) == not is_before_road
 }
 
-// The road's rules in the ticket's words. `fallen` counts over the whole road.
+// The road's rules in README.md's words, sharing no code with Road. `fallen` counts over the whole
+// road.
 type Ledger {
   leg: Int = 1,
   score: Int = 0,
@@ -1196,8 +1195,8 @@ fn Ledger.takes_r(self, is_on_verdict: Bool) -> Bool {
   if @ends_here() { is_on_verdict } else { not @is_closed and (@has_let_go or is_on_verdict) }
 }
 
-fn Ledger.press(edit self, key: Str, is_on_verdict: Bool) {
-  if not ((key == "r" and @takes_r(is_on_verdict)) or (key == "\r" and is_on_verdict)) { return }
+fn Ledger.press(edit self, key: Key, is_on_verdict: Bool) {
+  if not ((key is :r and @takes_r(is_on_verdict)) or (key is :enter and is_on_verdict)) { return }
   @has_let_go = false
   if @ends_here() {
     self = Ledger {}
@@ -1210,16 +1209,9 @@ fn Ledger.press(edit self, key: Str, is_on_verdict: Bool) {
 
 // What's done on a leg before a key is pressed.
 type Work = nothing | fall | aim | droop | wait | aim_and_wait
-type RoadKey = space | enter | r | p | left | right
 
-table road_key(key: RoadKey) -> Str {
-  :space => " "
-  :enter => "\r"
-  :r     => "r"
-  :p     => "p"
-  :left  => left
-  :right => right
-}
+// A key that can't leave the road or answer the question.
+type StayingKey = Key where it is not :escape | :q | :y | :n
 
 fn App.work(edit self, work: Work) {
   if work is :fall { drop_segments(edit self, 1) }
@@ -1234,7 +1226,7 @@ fn App.work(edit self, work: Work) {
 
 test "whatever is pressed on the road, the header agrees with a ledger" (
   seed: u64,
-  steps: [(Work, RoadKey); 12],
+  steps: [(Work, StayingKey); 12],
 ) {
   set_time_limit(120s)
   var player = Player { app: App.new(seed), session: ui.Session.new((min_columns, min_rows)) }
@@ -1250,8 +1242,8 @@ test "whatever is pressed on the road, the header agrees with a ledger" (
     expect player.shows(["THE ROAD"]) == (is_on_verdict and ledger.ends_here())
 
     expect player.help().contains("  r ") == ledger.takes_r(is_on_verdict)
-    if key is not :space { player.press(road_key(key)) }
-    ledger.press(road_key(key), is_on_verdict)
+    if key is not :space { player.press(key.typed) }
+    ledger.press(key, is_on_verdict)
     expect player.shows(["Leg {ledger.leg} of 15", " {max(ledger.spares(), 0)} spare "])
     expect player.reading("Score") == ledger.score
   }
@@ -1446,7 +1438,7 @@ test "a key that's held down never abandons the road" {
 
 // Each step works, asks, presses a stray key, stays, and then presses a key in both games.
 test "a road that's interrupted by questions agrees with one that never was" (
-  steps: [(Work, Bool, RoadKey, RoadKey); 6],
+  steps: [(Work, Bool, StayingKey, StayingKey); 6],
 ) {
   set_time_limit(120s)
   var asked = Player.on_road(), plain = Player.on_road()
@@ -1463,7 +1455,7 @@ test "a road that's interrupted by questions agrees with one that never was" (
 
     asked.session.advance(tick_time)
     asked.press(if is_quitting { "q" } else { escape })
-    asked.press(road_key(stray))
+    asked.press(stray.typed)
     asked.wait(tick_time)
     expect asked.shows([question]) and asked.screen().count("╭") == 1
     expect boards(asked.screen()) == boards(plain.screen())
@@ -1472,8 +1464,8 @@ test "a road that's interrupted by questions agrees with one that never was" (
     plain.work_after_a_second(:nothing)
     expect asked.screen() == plain.screen()
     if plain.shows(["THE ROAD"]) { return }
-    asked.press(road_key(key))
-    plain.press(road_key(key))
+    asked.press(key.typed)
+    plain.press(key.typed)
   }
 }
 
@@ -1549,17 +1541,6 @@ test "a pause on the last frame before the storm holds it off" {
 
 type Place = site | first_leg | last_spare
 
-table AnyKey | typed: Str {
-  space      | " "
-  enter      | "\r"
-  p          | "p"
-  r          | "r"
-  escape     | escape
-  q          | "q"
-  y          | "y"
-  n          | "n"
-}
-
 fn Player.at(place: Place) -> Player {
   var player = Player.new((min_columns, min_rows))
   player.press(if place is :site { " " } else { left + " " })
@@ -1591,7 +1572,7 @@ fn Player.twin(self) -> Player {
 
 // `rushed` gets all the keys at once, after an Enter or a tick that brings the verdict. `calm` gets
 // them one at a time, and nothing brings its verdict.
-fn expect_keys_to_come_first(start: Player, is_with_tick: Bool, keys: [AnyKey]) {
+fn expect_keys_to_come_first(start: Player, is_with_tick: Bool, keys: [Key]) {
   var rushed = start.twin(), calm = start.twin()
   if is_with_tick { rushed.session.advance(tick_time) } else { rushed.session.send_keys("\r") }
   for key in keys {
@@ -1611,8 +1592,8 @@ test "until a verdict has been drawn, any two keys do what they would have done 
   var player = Player.at(each(Place.all))
   player.approach(each(game.Ending.all))
   is_with_tick = player.app.game().phase is not :driving or each(true, false)
-  for first in AnyKey.all {
-    for second in AnyKey.all {
+  for first in Key.all {
+    for second in Key.all {
       expect_keys_to_come_first(player, is_with_tick, [first, second])
     }
   }
@@ -1622,7 +1603,7 @@ test "until a verdict has been drawn, so does any longer run of keys" (
   place: Place,
   ending: game.Ending,
   is_with_tick: Bool,
-  keys: [AnyKey; 8],
+  keys: [Key; 8],
 ) {
   set_time_limit(120s)
   var player = Player.at(place)
