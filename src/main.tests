@@ -8,9 +8,8 @@ import unix { FakeTerminal }
 import extra/tui
 import ./game { tick_time }
 import ./keys { escape, left }
-import ./players {
-  Playable, place_straight, place_well, wait_for_best_angle, wait_for_end, wait_until,
-}
+import ./players { Playable, place_straight, place_well, wait_for_best_angle, wait_until }
+import ./positions { app_at, build_toward }
 import ./records_paths { records_folder, records_path, state_home }
 import ./screens { farewell, number_after, question, warning }
 
@@ -207,9 +206,7 @@ fn set_records_file(contents: Str) {
 
 // A Space before the next tick closes Miller's Creek, by itself or as leg 1.
 fn App.about_to_close(is_on_road: Bool) -> App {
-  var app = App.new(1)
-  if is_on_road { app.choose(-1) }
-  app.start()
+  var app = app_at(if is_on_road { :first_leg } else { :site })
   place_well(edit app, 7)
   wait_for_best_angle(edit app)
   app
@@ -369,17 +366,8 @@ fn cause(trouble: Trouble, from: Duration, until: Duration) {
 
 // The truck is setting out over leg 2, whose tips have missed with 1 spare in hand.
 fn App.on_last_drive() -> App {
-  var app = App.about_to_close(is_on_road: true)
-  app.let_go()
-  wait_for_end(edit app)
-  app.note_verdict_drawn()
-  app.go_on(0s)
-  for _ in 0..2 {
-    place_straight(edit app, 1)
-    app.restart(0s)
-  }
-
-  place_straight(edit app, 11)
+  var app = app_at(:last_spare)
+  build_toward(edit app, :missed)
   wait_until(edit app, now => now.phase is :driving)
   app
 }
@@ -446,8 +434,7 @@ test "wherever the terminal stalls, no key that's typed meanwhile gets past the 
 
 // Miller's Creek, with this many segments fixed at 0.
 fn App.built_straight(count: Int) -> App {
-  var app = App.new(1)
-  app.start()
+  var app = app_at(:site)
   place_straight(edit app, count)
   app
 }

@@ -1,9 +1,12 @@
 // A Session runs the view with no terminal.
-import ./game { Game }
+import ./game { Ending, Game, Phase }
 import ./keys { Key, escape, left, right }
 import ./players {
   Playable, drop_segments, place_near, place_straight, place_well, wait_for_angle,
   wait_for_best_angle, wait_for_end, wait_until,
+}
+import ./positions {
+  Place, after_first_leg, after_tick, app_at, build_toward, find_road, place_exactly, travel_to,
 }
 import ./samples { level_creek }
 import ./screens { cells_of, number_after, question, steady_advice, warning }
@@ -16,11 +19,15 @@ import ./truck
 
 type Player { app: App, session: ui.Session, support: ColorSupport = :true_color }
 
-fn Player.new(size: (Int, Int) = (80, 24)) -> Player {
-  var player = Player { app: App.new(1), session: ui.Session.new(size) }
+fn Player.new(size: (Int, Int) = (80, 24)) -> Player { Player.of(App.new(1), size) }
+
+fn Player.of(take app: App, size: (Int, Int) = (min_columns, min_rows)) -> Player {
+  var player = Player { app, session: ui.Session.new(size) }
   _ = player.screen()
   player
 }
+
+fn Player.at(place: Place) -> Player { Player.of(app_at(place)) }
 
 fn Player.screen(edit self) -> Text { @frame().text() }
 
@@ -67,11 +74,15 @@ fn Player.skip_until(edit self, is_done: fn(Game) -> Bool) {
   _ = @screen()
 }
 
-// With no aim, every segment is fixed straight.
-fn Player.finish_arms(edit self, aims: Bool) {
-  count = @app.game().bridge.still_needed()
-  if aims { place_well(edit self, count) } else { place_straight(edit self, count) }
-  @skip_until(now => now.phase is :driving)
+fn Player.play_to(edit self, ending: Ending, phase: Phase) {
+  build_toward(edit self, ending)
+  @skip_until(now => now.phase == phase)
+}
+
+// Stops on the last frame before that, so the next tick brings it.
+fn Player.approach(edit self, ending: Ending, phase: Phase) {
+  build_toward(edit self, ending)
+  @skip_until(now => after_tick(now).phase == phase)
 }
 
 test "the arrows choose a site, and Space starts its clock" {
@@ -101,14 +112,14 @@ test "p pauses and resumes, r starts again, and Escape goes back to the sites" {
 }
 
 test "Space can't skip the report, and Enter moves on only from a bridge that closed" {
-  aims = each(true, false)
+  ending = each(Ending.closed, :missed)
   var player = Player.new()
   player.press(" ")
-  player.finish_arms(aims)
+  player.play_to(ending, :driving)
   player.press("  \r  ")
   expect player.app.game().phase is :over
   player.press("\r")
-  expect player.app.site() == if aims { :falls } else { :creek }
+  expect player.app.site() == if ending is :closed { :falls } else { :creek }
   expect player.app.game().bridge.left.size() == 0
 }
 
@@ -231,7 +242,7 @@ test "the picture shows the segment rocking, and the forecast with it" {
 test "the truck calls out each joint, and leaves every reading on the screen" {
   var player = Player.new((min_columns, min_rows))
   player.press(right.repeat(each(0, 3, 4)) + " ")
-  player.finish_arms(aims: each(true, false))
+  player.play_to(each(Ending.closed, :missed), :driving)
   middle = player.app.game().bridge.left.size()
   bumps = truck.readings(player.app.game().bridge)
   for joint in 0..bumps.size {
@@ -252,7 +263,7 @@ test "the truck calls out each joint, and leaves every reading on the screen" {
 test "the picture shows the driver's cry at each joint, and the log counts them" {
   var player = Player.new()
   player.press(" ")
-  player.finish_arms(aims: false)
+  player.play_to(:missed, :driving)
   expect player.app.game().bridge == samples.built(:creek, [0; 8])
   for joint, cry in ["CRASH!!", "THUD!", "bump!", "", "CRASH!!", "", "bump!", "THUD!", "CRASH!!"] {
     player.skip_until(now => now.joints_crossed() == joint + 1)
@@ -307,7 +318,7 @@ test "the verdict gives the stars, and the briefing remembers them" {
   var player = Player.new()
   expect player.screen().contains("1. Miller's Creek  ☆☆☆")
   player.press(" ")
-  player.finish_arms(aims: true)
+  player.play_to(:closed, :driving)
   expect not player.screen().contains("THE TIPS")
   player.press("\r")
   expect player.screen().contains("THE TIPS MEET!  ★★★")
@@ -318,7 +329,7 @@ test "the verdict gives the stars, and the briefing remembers them" {
 test "a miss says how far off the tips were" {
   var player = Player.new()
   player.press(" ")
-  player.finish_arms(aims: false)
+  player.play_to(:missed, :driving)
   player.press("\r")
   expect player.screen().contains("THE TIPS MISSED")
   expect player.screen().contains("Height off by 0 mm (±150), slope by 120 mm/m (±20)")
@@ -345,7 +356,7 @@ test "a terminal with few colors gets no hills to mistake for the bridge" {
 test "the truck parks within sight in any window" {
   var player = Player.new(each((76, 22), (80, 24), (200, 55)))
   player.press(" ")
-  player.finish_arms(aims: true)
+  player.play_to(:closed, :driving)
   player.press("\r")
   expect player.screen().contains("████▙▖")
 }
@@ -410,19 +421,17 @@ test "only the keys that say so end an attempt or change its bridge" {
   var player = Player.new()
   player.press(" ")
   place_near(edit player, [32])
-  moment = each("settling", "swinging", "driving", "over")
-  if moment == "swinging" { player.skip_until(now => now.phase is :swinging) }
-  if moment == "driving" or moment == "over" { player.finish_arms(aims: false) }
-  if moment == "over" { player.skip_until(now => now.phase is :over) }
+  phase = each(Phase.all)
+  player.play_to(if phase is :driving | :over { :missed } else { :storm }, phase)
   if each(false, true) { player.press("p") }
 
   (before, was_paused) = (copy player.app.game(), player.app.mode is :paused)
   key = each(" ", "\r", "p", "r", escape, left, right, "x")
   player.press(key)
   after = player.app.game().bridge
-  if key == "r" or key == escape or (key == "\r" and moment == "over") {
+  if key == "r" or key == escape or (key == "\r" and phase is :over) {
     expect after == Bridge.new(:creek)
-  } else if key == " " and moment == "swinging" and not was_paused {
+  } else if key == " " and phase is :swinging and not was_paused {
     expect after.left == before.bridge.left
       and after.right.joints == [arm.Angle(before.crane.angle)]
   } else {
@@ -452,36 +461,27 @@ test "Space fixes the last segment, even if the overdue tick would bring the sto
 test "Enter can't dismiss a verdict that was never drawn" {
   var player = Player.new()
   player.press(" ")
-  player.finish_arms(aims: true)
-  player.skip_until(now => after_tick(now).phase is :over)
+  player.approach(:closed, :over)
   expect player.screen().contains("skip the drive")
   player.session.advance(tick_time)
   player.press("\r")
   expect player.screen().contains("THE TIPS MEET!")
 }
 
-fn after_tick(take current: Game) -> Game {
-  current.tick()
-  current
-}
-
-// What a tick can bring.
-type Turn = swing | storm | shortage | drive | verdict
-
 test "a key that comes with an overdue tick does what it did just before, whatever the tick brings" {
   var early = Player.new()
   early.press(" ")
-  match each(Turn.all) {
-    :swing => {}
-    :storm => early.skip_until(now => now.phase is :swinging)
-    :shortage => drop_segments(edit early, 5)
-    :drive => place_straight(edit early, 8)
-    :verdict => early.finish_arms(aims: each(true, false))
-  }
+  (ending, next_phase) = each(
+    (Ending.storm, Phase.swinging),
+    (Ending.storm, Phase.over),
+    (Ending.short, Phase.over),
+    (Ending.missed, Phase.driving),
+    (Ending.missed, Phase.over),
+    (Ending.closed, Phase.over),
+  )
 
-  early.skip_until(now => after_tick(now).phase != now.phase)
-  var late = Player { app: early.app, session: ui.Session.new((80, 24)) }
-  _ = late.screen()
+  early.approach(ending, next_phase)
+  var late = Player.of(early.app, (80, 24))
 
   keys = each(" ", "\r", "p", "r", escape, " p", "p ", "ppp", "\rp")
   early.press(keys)
@@ -501,12 +501,12 @@ test "the last row lists just the keys that do something" {
   player.press(" ")
   others = "r restart  escape sites  q quit"
   expect player.screen().lines().last() == " space fix the segment  p pause  {others}"
-  aims = each(true, false)
-  player.finish_arms(aims)
+  ending = each(Ending.closed, :missed)
+  player.play_to(ending, :driving)
   expect player.screen().lines().last() == " enter skip the drive  {others}"
   player.press("p\r")
   expect player.screen().lines().last()
-    == " enter {if aims { "next site" } else { "try again" }}  {others}"
+    == " enter {if ending is :closed { "next site" } else { "try again" }}  {others}"
 }
 
 // A player at Miller's Creek, whose first segment is swinging near this angle.
@@ -768,13 +768,6 @@ test "any mix of pauses and presses agrees with a game that was never paused" (s
   }
 }
 
-// The Long Road is played in the smallest window.
-fn Player.on_road() -> Player {
-  var player = Player.new((min_columns, min_rows))
-  player.press(left + " ")
-  player
-}
-
 fn Player.shows(edit self, texts: [Str]) -> Bool {
   screen = @screen()
   texts.all(text => screen.contains(text))
@@ -806,22 +799,27 @@ test "Left from the first site shows the road, and Space starts its first leg" {
 test "Enter goes from a closed bridge at the last site to the road's entry" {
   var player = Player.new()
   player.press(left + left + " ")
-  player.finish_arms(aims: true)
+  player.play_to(:closed, :driving)
   player.press("\r")
   player.press("\r")
   expect player.shows(["6. The Long Road"])
 }
 
 test "r rebuilds a leg at any point before it closes, and fallen segments stay lost" {
-  var player = Player.on_road()
+  var player = Player.at(:first_leg)
   drop_segments(edit player, 1)
   place_near(edit player, [0])
-  moment = each("settling", "swinging", "paused", "driving", "missed", "storm")
-  if moment == "swinging" { player.skip_until(now => now.phase is :swinging) }
-  if moment == "paused" { player.press("p") }
-  if moment == "driving" or moment == "missed" { player.finish_arms(aims: false) }
-  if moment == "missed" or moment == "storm" { player.skip_until(now => now.phase is :over) }
+  (ending, phase, keys) = each(
+    (Ending.storm, Phase.settling, ""),
+    (Ending.storm, Phase.settling, "p"),
+    (Ending.storm, Phase.swinging, ""),
+    (Ending.storm, Phase.over, ""),
+    (Ending.missed, Phase.driving, ""),
+    (Ending.missed, Phase.over, ""),
+  )
 
+  player.play_to(ending, phase)
+  player.press(keys)
   expect player.help().ends_with("r rebuild  escape sites  q quit")
   player.press("r")
   expect player.shows(["Leg 1 of 15", "Supply 9 ■■■■■■■■□ 1 spare", "Storm in 1:15"])
@@ -830,13 +828,13 @@ test "r rebuilds a leg at any point before it closes, and fallen segments stay l
 }
 
 test "with fewer than 2 spares, r does nothing until the last verdict" {
-  var player = Player.on_road()
+  var player = Player.at(:first_leg)
   drop_segments(edit player, 3)
   player.press("p")
   expect player.help() == "p resume  escape sites  q quit" and player.ignores("r")
   player.press("p")
   player.wait(1s)
-  player.finish_arms(aims: false)
+  player.play_to(:missed, :driving)
   expect player.help() == "enter skip the drive  escape sites  q quit" and player.ignores("r")
   player.press("\r")
   expect player.help() == "enter new road  r new road  escape sites  q quit"
@@ -845,9 +843,9 @@ test "with fewer than 2 spares, r does nothing until the last verdict" {
 }
 
 test "a key that comes with an overdue tick can't dismiss the road's last verdict" {
-  var player = Player.on_road()
-  drop_segments(edit player, each(3, 5))
-  player.skip_until(now => after_tick(now).phase is :over)
+  var player = Player.at(:first_leg)
+  drop_segments(edit player, 3)
+  player.approach(each(Ending.storm, :short), :over)
   player.session.advance(tick_time)
   keys = each("r", "\r", "p")
   player.press(keys)
@@ -861,8 +859,8 @@ test "a key that comes with an overdue tick can't dismiss the road's last verdic
 }
 
 test "Escape and y abandon the road" {
-  var player = Player.on_road()
-  player.finish_arms(aims: true)
+  var player = Player.at(:first_leg)
+  player.play_to(:closed, :driving)
   player.press(escape)
   player.press("y")
   expect player.shows(["6. The Long Road"])
@@ -870,63 +868,9 @@ test "Escape and y abandon the road" {
   expect player.shows(["Leg 1 of 15", "4 spare"]) and player.reading("Score") == 0
 }
 
-// Searches the crane's passes for a way to fix just these angles, and finish with `seconds` on the
-// clock if that's given. If there's no way, nothing changes.
-fn App.place_exactly(edit self, angles: [arm.Angle], seconds: Int? = none) -> Bool {
-  angle = angles.first() else return seconds is none or @game().seconds_left() == seconds
-  var waiting = copy self
-  while waiting.game().seconds_left() >= (seconds else 1) {
-    if waiting.game().phase is :swinging and waiting.game().crane.angle == angle {
-      var pressed = copy waiting
-      pressed.let_go()
-      if pressed.place_exactly(angles[1..], seconds) {
-        self = pressed
-        return true
-      }
-    }
-
-    waiting.step()
-  }
-
-  false
-}
-
-fn App.travel_to(edit self, leg: Int) {
-  while @road is some(current) and current.leg < leg {
-    place_well(edit self, @site().span)
-    expect @game().bridge.status() is :closed
-    wait_for_end(edit self)
-    @note_verdict_drawn()
-    @go_on(0s)
-  }
-}
-
-// The crane skips some angles on each pass. So this tries `play` on one road after another, until
-// it finishes its bridge.
-fn Player.after(play: fn(edit App)) -> Player {
-  for seed in 0..300 {
-    var app = App.new(u64(seed))
-    app.choose(-1)
-    app.start()
-    play(edit app)
-    if app.game().bridge.still_needed() == 0 {
-      var player = Player { app, session: ui.Session.new((min_columns, min_rows)) }
-      _ = player.screen()
-      return player
-    }
-  }
-
-  panic("no seed offers those angles")
-}
-
-// The last press has just closed leg 1 for 505 points.
-fn Player.after_first_leg() -> Player {
-  Player.after((edit app) => { _ = app.place_exactly(level_creek, seconds: 41) })
-}
-
 test "a closed leg counts from its closing press, and only Enter on its verdict goes on" {
-  var player = Player.after_first_leg()
-  for phase in [game.Phase.settling, :driving, :over] {
+  var player = Player.of(after_first_leg())
+  for phase in [Phase.settling, :driving, :over] {
     player.skip_until(now => now.phase == phase)
     expect player.shows(["Leg 1 of 15", "Supply 5 □□□□□ 5 spare", "Storm in 0:41"])
     expect player.reading("Score") == 505 and not player.help().contains(" r ")
@@ -945,7 +889,7 @@ test "a closed leg counts from its closing press, and only Enter on its verdict 
 }
 
 test "two rebuilds use up the spares, and then the storm or a fall ends the road" {
-  var player = Player.after_first_leg()
+  var player = Player.of(after_first_leg())
   player.skip_until(now => now.phase is :over)
   player.press("\r")
   place_straight(edit player, 2)
@@ -953,7 +897,7 @@ test "two rebuilds use up the spares, and then the storm or a fall ends the road
   expect player.shows(["Supply 13 ■■■■■■■■■□□□□ 4 spare"])
   player.press("r")
   expect player.shows(["Supply 13 ■■■■■■■■■■■□□ 2 spare", "Storm in 1:10"])
-  player.finish_arms(aims: false)
+  player.play_to(:missed, :driving)
   player.press("\r")
   expect player.shows(["THE TIPS MISSED", "A rebuild would cost 2 spares, and you have 2."])
   expect player.help() == "enter rebuild  r rebuild  escape sites  q quit"
@@ -971,11 +915,11 @@ test "two rebuilds use up the spares, and then the storm or a fall ends the road
 test "a bridge that's off by 75 mm and 15 mm/m closes on the second lap" {
   set_time_limit(120s)
   var before = Road.new()
-  var player = Player.after((edit app) => {
-    app.travel_to(6)
+  var player = Player.of(find_road((edit app) => {
+    travel_to(edit app, 6)
     before = app.road else panic("it's on the road")
-    _ = app.place_exactly(level_creek[..7] + [arm.Angle(17)], seconds: 30)
-  })
+    _ = place_exactly(edit app, level_creek[..7] + [arm.Angle(17)], seconds: 30)
+  }))
 
   player.skip_until(now => now.phase is :over)
   expect player.shows(["THE TIPS MEET!  ★★☆", "75 mm (±112), slope by 15 mm/m (±15) ", " 78%"])
@@ -992,20 +936,20 @@ test "on later laps a miss scores nothing, and has a ✗ by the tolerances of it
   )
 
   var score = 0
-  var player = Player.after((edit app) => {
-    app.travel_to(leg)
+  var player = Player.of(find_road((edit app) => {
+    travel_to(edit app, leg)
     score = app.road?.score else panic("it's on the road")
-    _ = app.place_exactly(level_creek[..7] + [arm.Angle(last)])
-  })
+    _ = place_exactly(edit app, level_creek[..7] + [arm.Angle(last)])
+  }))
 
   player.skip_until(now => now.phase is :over)
   expect player.shows(["THE TIPS MISSED", gaps]) and player.reading("Score") == score
 }
 
 test "every leg shows its own tolerances, and only the first two have the mark" {
-  var player = Player.on_road()
+  var player = Player.at(:first_leg)
   for leg in 1..=15 {
-    player.app.travel_to(leg)
+    travel_to(edit player.app, leg)
     player.skip_until(now => now.phase is :swinging)
     (site, percent) = (Site.all[(leg - 1) % 5], [100, 75, 50][(leg - 1) / 5])
     screen = player.screen()
@@ -1023,17 +967,17 @@ test "closing leg 15 opens the road, and scores the spares in hand" {
     (3, "Supply 18 ■■■■■■■■■■■■■■□□□□ 4 spare", "900 points (500 for spares) and a spare."),
   )
 
-  var start = Player.on_road()
-  var player = Player.after((edit app) => {
-    app.travel_to(14)
+  var start = Player.at(:first_leg)
+  var player = Player.of(find_road((edit app) => {
+    travel_to(edit app, 14)
     drop_segments(edit app, drops)
-    app.travel_to(15)
+    travel_to(edit app, 15)
     start.app = app
     place_well(edit app, 13)
     wait_until(edit app, now => now.seconds_left() <= 20)
     wait_for_best_angle(edit app)
     if app.game().seconds_left() == 20 { app.let_go() }
-  })
+  }))
 
   expect start.shows(["Thunder Gorge", supply, "Storm in 0:55", "±30", "±5"])
   score = (start.reading("Score") else panic("no score is shown"))
@@ -1052,14 +996,8 @@ test "closing leg 15 opens the road, and scores the spares in hand" {
   expect player.shows(["Leg 1 of 15", "Supply 12 "]) and player.reading("Score") == 0
 }
 
-// Drops segments until too few are left.
-fn Player.give_up(edit self) {
-  while @app.game().bridge.is_building() { drop_segments(edit self, 1) }
-  @skip_until(now => now.phase is :over)
-}
-
 fn Player.close_creek_at(edit self, seconds: Int) {
-  while not @app.place_exactly(level_creek, seconds) {
+  while not place_exactly(edit @app, level_creek, seconds) {
     @press(escape)
     @press(" ")
   }
@@ -1068,7 +1006,7 @@ fn Player.close_creek_at(edit self, seconds: Int) {
 }
 
 test "a second road is a new record only if it beats the first, however that one was left" {
-  var player = Player.after_first_leg()
+  var player = Player.of(after_first_leg())
   if each(true, false) {
     player.press(escape)
     player.press("y")
@@ -1077,14 +1015,14 @@ test "a second road is a new record only if it beats the first, however that one
   } else {
     player.skip_until(now => now.phase is :over)
     player.press("\r")
-    player.give_up()
+    player.play_to(:short, :over)
     player.press("r")
   }
 
   (seconds, score) = each((40, 500), (41, 505), (42, 510))
   player.close_creek_at(seconds)
   player.press("\r")
-  player.give_up()
+  player.play_to(:short, :over)
   expect player.shows(["for a score of {score}."])
   expect player.shows(["New record!"]) == (score == 510)
   player.press(escape)
@@ -1092,8 +1030,8 @@ test "a second road is a new record only if it beats the first, however that one
 }
 
 test "a road that scores nothing is no record" {
-  var player = Player.on_road()
-  player.give_up()
+  var player = Player.at(:first_leg)
+  player.play_to(:short, :over)
   expect player.shows(["0 legs closed, for a score of 0."]) and not player.shows(["New record!"])
 }
 
@@ -1107,26 +1045,14 @@ test "the list has room for its warning in the smallest window" {
 
 test "every verdict warns while the last save has failed, and hides nothing for it" {
   set_time_limit(120s)
-  var player = Player.new((min_columns, min_rows))
-  (is_on_road, work) = each(
-    (false, Work.aim),
-    (false, Work.droop),
-    (false, Work.wait),
-    (true, Work.aim),
-    (true, Work.droop),
-    (true, Work.wait),
-  )
-
-  player.press(if is_on_road { left + " " } else { " " })
-  if is_on_road and each(false, true) {
-    player.app.travel_to(15)
-    if work is not :aim {
-      for _ in 0..5 { player.app.work(:fall) }
-    }
+  (place, ending) = (each(Place.site, Place.first_leg), each(Ending.closed, :missed, :storm))
+  var player = Player.at(place)
+  if place is :first_leg and each(false, true) {
+    travel_to(edit player.app, 15)
+    if ending is not :closed { drop_segments(edit player.app, 5) }
   }
 
-  player.app.work(work)
-  player.skip_until(now => now.phase is :over)
+  player.play_to(ending, :over)
   before = player.screen()
   player.app.end_sync(has_worked: false)
 
@@ -1143,7 +1069,7 @@ test "every verdict warns while the last save has failed, and hides nothing for 
 }
 
 test "the first leg's verdict has its gains and the warning in the smallest window" {
-  var player = Player.after_first_leg()
+  var player = Player.of(after_first_leg())
   player.app.end_sync(has_worked: false)
   player.skip_until(now => now.phase is :over)
   expect player.shows(["You gain 505 points and a spare.", warning])
@@ -1151,15 +1077,15 @@ test "the first leg's verdict has its gains and the warning in the smallest wind
 
 test "a record that another copy sets counts for the next road, and not for this one" {
   is_before_road = each(true, false)
-  var player = Player.after((edit app) => {
+  var player = Player.of(find_road((edit app) => {
     if is_before_road { app.merge_records(Records { ..no_records, score: 900 }) }
-    _ = app.place_exactly(level_creek, seconds: 41)
-  })
+    _ = place_exactly(edit app, level_creek, seconds: 41)
+  }))
 
   player.app.merge_records(Records { ..no_records, score: 900 })
   player.skip_until(now => now.phase is :over)
   player.press("\r")
-  player.give_up()
+  player.play_to(:short, :over)
   expect player.shows(["New record!"]) == not is_before_road
 }
 
@@ -1207,7 +1133,7 @@ fn Ledger.press(edit self, key: Key, is_on_verdict: Bool) {
   }
 }
 
-// What's done on a leg before a key is pressed.
+// One step of random play: what's done on a leg before a key is pressed.
 type Work = nothing | fall | aim | droop | wait | aim_and_wait
 
 // A key that can't leave the road or answer the question.
@@ -1215,12 +1141,8 @@ type StayingKey = Key where it is not :escape | :q | :y | :n
 
 fn App.work(edit self, work: Work) {
   if work is :fall { drop_segments(edit self, 1) }
-  while work is :aim | :droop | :aim_and_wait
-      and @game().bridge.is_building()
-      and @game().phase is not :over {
-    if work is :droop { place_straight(edit self, 1) } else { place_well(edit self, 1) }
-  }
-
+  if work is :aim | :aim_and_wait { build_toward(edit self, :closed) }
+  if work is :droop { build_toward(edit self, :missed) }
   if work is :wait | :aim_and_wait { wait_for_end(edit self) }
 }
 
@@ -1229,9 +1151,7 @@ test "whatever is pressed on the road, the header agrees with a ledger" (
   steps: [(Work, StayingKey); 12],
 ) {
   set_time_limit(120s)
-  var player = Player { app: App.new(seed), session: ui.Session.new((min_columns, min_rows)) }
-  var ledger = Ledger {}
-  _ = player.screen()
+  var player = Player.of(App.new(seed)), ledger = Ledger {}
   player.press(left + " ")
   for (work, key) in steps {
     before = copy player.app.game().bridge
@@ -1246,21 +1166,6 @@ test "whatever is pressed on the road, the header agrees with a ledger" (
     ledger.press(key, is_on_verdict)
     expect player.shows(["Leg {ledger.leg} of 15", " {max(ledger.spares(), 0)} spare "])
     expect player.reading("Score") == ledger.score
-  }
-}
-
-// Leg 2 has just begun, with 505 points and 5 spares.
-fn Player.on_second_leg() -> Player {
-  var player = Player.after_first_leg()
-  player.skip_until(now => now.phase is :over)
-  player.press("\r")
-  player
-}
-
-fn Player.rebuild_twice(edit self) {
-  for _ in 0..2 {
-    place_straight(edit self, 1)
-    @press("r")
   }
 }
 
@@ -1281,7 +1186,7 @@ test "Escape and q don't ask before leg 1 has closed, or at a site by itself" {
 
 test "the question stops the swing and the storm, and n goes on from there" {
   set_time_limit(120s)
-  var player = Player.on_second_leg()
+  var player = Player.at(:second_leg)
   place_well(edit player.app, 2)
   player.skip_until(now => now.seconds_left() <= 62)
   expect player.shows(["Segment 2 of 6 on the left.", "Storm in 1:02"])
@@ -1303,7 +1208,7 @@ test "the question stops the swing and the storm, and n goes on from there" {
 }
 
 test "the truck waits for an answer, and a verdict comes back" {
-  var player = Player.after_first_leg()
+  var player = Player.of(after_first_leg())
   player.skip_until(now => now.joints_crossed() == 5)
   player.press("q")
   asked = player.screen()
@@ -1326,7 +1231,7 @@ test "the truck waits for an answer, and a verdict comes back" {
 }
 
 test "y does what was asked last, and the records stand" {
-  var player = Player.on_second_leg()
+  var player = Player.at(:second_leg)
   player.press(each(escape, "q"))
   player.press("n")
   expect player.ignores("y") and player.ignores("n") and not player.session.has_quit()
@@ -1343,7 +1248,7 @@ test "y does what was asked last, and the records stand" {
 }
 
 test "a pause outlasts the question, and q doesn't ask in a window that's too small" {
-  var player = Player.on_second_leg()
+  var player = Player.at(:second_leg)
   player.press("p")
   player.press(escape)
   expect player.shows([question]) and not player.shows(["Paused"])
@@ -1367,21 +1272,12 @@ test "a pause outlasts the question, and q doesn't ask in a window that's too sm
 
 test "Escape and q ask until the road's last verdict is up, and then act at once" {
   set_time_limit(120s)
-  var player = Player.on_second_leg()
-  ending = each(game.Ending.storm, :short, :missed, :closed)
-  if ending is not :closed { player.rebuild_twice() }
-  match ending {
-    :storm => expect player.shows([" 1 spare"])
-    :short => drop_segments(edit player, 2)
-    :missed => player.finish_arms(aims: false)
-    :closed => {
-      player.app.travel_to(15)
-      place_well(edit player.app, 14)
-    }
-  }
+  ending = each(Ending.all)
+  var player = Player.at(if ending is :closed { :second_leg } else { :last_spare })
+  if ending is :closed { travel_to(edit player.app, 15) } else { expect player.shows([" 1 spare"]) }
 
   // The key comes on the frame before the verdict, whose tick may be overdue.
-  player.skip_until(now => after_tick(now).phase is :over)
+  player.approach(ending, :over)
   before = player.screen()
   key = each(escape, "q")
   player.session.advance(each(0s, tick_time))
@@ -1401,9 +1297,8 @@ fn boards(screen: Str) -> Text {
 }
 
 test "a pause that came just before the last verdict doesn't skip the question" {
-  var player = Player.on_second_leg()
-  player.rebuild_twice()
-  player.skip_until(now => after_tick(now).phase is :over)
+  var player = Player.at(:last_spare)
+  player.approach(:storm, :over)
   player.session.advance(tick_time)
   player.press("p")
   player.press("q")
@@ -1411,7 +1306,7 @@ test "a pause that came just before the last verdict doesn't skip the question" 
 }
 
 test "the question can't do the aiming, since Space waits a second after it" {
-  var player = Player.on_second_leg()
+  var player = Player.at(:second_leg)
   player.skip_until(now => now.phase is :swinging and now.crane.angle.abs() > 30)
   (asks, resumes) = each((escape, "n"), ("q", escape), ("pq", "np"))
   player.press(asks)
@@ -1427,7 +1322,7 @@ test "the question can't do the aiming, since Space waits a second after it" {
 }
 
 test "a key that's held down never abandons the road" {
-  var player = Player.on_second_leg()
+  var player = Player.at(:second_leg)
   key = each(escape, "q")
   for _ in 0..5 {
     player.press(key)
@@ -1441,7 +1336,7 @@ test "a road that's interrupted by questions agrees with one that never was" (
   steps: [(Work, Bool, StayingKey, StayingKey); 6],
 ) {
   set_time_limit(120s)
-  var asked = Player.on_road(), plain = Player.on_road()
+  var asked = Player.at(:first_leg), plain = Player.at(:first_leg)
   asked.app.work(:aim)
   plain.app.work(:aim)
   for (work, is_quitting, stray, key) in steps {
@@ -1475,7 +1370,7 @@ fn Player.work_after_a_second(edit self, work: Work) {
 }
 
 test "r does nothing on a leg until a segment has been let go, so a slip pays for one rebuild" {
-  var player = Player.on_second_leg()
+  var player = Player.at(:second_leg)
   expect player.help() == "space fix the segment  p pause  escape sites  q quit"
   expect player.ignores("r")
   place_well(edit player.app, 2)
@@ -1492,11 +1387,11 @@ test "r does nothing on a leg until a segment has been let go, so a slip pays fo
 }
 
 test "r rebuilds after a fall, and on a verdict with nothing let go" {
-  var player = Player.on_second_leg()
+  var player = Player.at(:second_leg)
   drop_segments(edit player, 1)
   player.press("r")
   expect player.shows(["Supply 13 ", " 2 spare"])
-  player.skip_until(now => after_tick(now).phase is :over)
+  player.approach(:storm, :over)
   player.session.advance(tick_time)
   player.press("r")
   expect player.shows(["THE STORM IS HERE", " 2 spare"])
@@ -1539,41 +1434,10 @@ test "a pause on the last frame before the storm holds it off" {
   expect player.shows(["THE STORM IS HERE"])
 }
 
-type Place = site | first_leg | last_spare
-
-fn Player.at(place: Place) -> Player {
-  var player = Player.new((min_columns, min_rows))
-  player.press(if place is :site { " " } else { left + " " })
-  if place is :last_spare {
-    player.app.travel_to(2)
-    player.rebuild_twice()
-  }
-
-  player
-}
-
-// Plays on until the next tick would bring this verdict.
-fn Player.approach(edit self, ending: game.Ending) {
-  match ending {
-    :closed => @app.work(:aim)
-    :missed => @app.work(:droop)
-    :short => while @app.game().bridge.is_building() { @app.work(:fall) }
-    :storm => {}
-  }
-
-  @skip_until(now => after_tick(now).phase is :over)
-}
-
-fn Player.twin(self) -> Player {
-  var twin = Player { app: @app, session: ui.Session.new((min_columns, min_rows)) }
-  _ = twin.screen()
-  twin
-}
-
 // `rushed` gets all the keys at once, after an Enter or a tick that brings the verdict. `calm` gets
 // them one at a time, and nothing brings its verdict.
 fn expect_keys_to_come_first(start: Player, is_with_tick: Bool, keys: [Key]) {
-  var rushed = start.twin(), calm = start.twin()
+  var rushed = Player.of(start.app), calm = Player.of(start.app)
   if is_with_tick { rushed.session.advance(tick_time) } else { rushed.session.send_keys("\r") }
   for key in keys {
     rushed.session.send_keys(key.typed)
@@ -1590,7 +1454,7 @@ fn expect_keys_to_come_first(start: Player, is_with_tick: Bool, keys: [Key]) {
 test "until a verdict has been drawn, any two keys do what they would have done before it" {
   set_time_limit(120s)
   var player = Player.at(each(Place.all))
-  player.approach(each(game.Ending.all))
+  player.approach(each(Ending.all), :over)
   is_with_tick = player.app.game().phase is not :driving or each(true, false)
   for first in Key.all {
     for second in Key.all {
@@ -1601,19 +1465,19 @@ test "until a verdict has been drawn, any two keys do what they would have done 
 
 test "until a verdict has been drawn, so does any longer run of keys" (
   place: Place,
-  ending: game.Ending,
+  ending: Ending,
   is_with_tick: Bool,
   keys: [Key; 8],
 ) {
   set_time_limit(120s)
   var player = Player.at(place)
-  player.approach(ending)
+  player.approach(ending, :over)
   expect_keys_to_come_first(player, is_with_tick, keys)
 }
 
 test "a verdict that came as the window shrank isn't dismissed before it's drawn" {
   var player = Player.at(each(Place.all))
-  player.approach(:missed)
+  player.approach(:missed, :over)
   player.app.step()
   player.session.resize((60, 20))
   expect player.shows(["at least 76 by 22"])
@@ -1625,7 +1489,7 @@ test "a verdict that came as the window shrank isn't dismissed before it's drawn
 }
 
 test "the letters work with Caps Lock on, and the help keeps the small ones" {
-  var player = Player.on_second_leg()
+  var player = Player.at(:second_leg)
   player.skip_until(now => now.phase is :swinging)
   player.press("P")
   expect player.shows(["Paused"]) and player.help() == "p resume  escape sites  q quit"
@@ -1651,35 +1515,27 @@ test "the letters work with Caps Lock on, and the help keeps the small ones" {
   expect player.session.has_quit()
 }
 
-type Scene = list | swing | pause | asked | drive | verdict | last_verdict | small_window
-
-fn Player.at_scene(scene: Scene) -> Player {
-  var player = Player.at(:first_leg)
-  player.app.travel_to(2)
-  place_well(edit player.app, 1)
-  player.skip_until(now => now.phase is :swinging)
-  match scene {
-    :list => player.app.choose(0)
-    :swing | :small_window => {}
-    :pause => player.press("p")
-    :asked => player.press("q")
-    :drive => player.finish_arms(aims: false)
-    :verdict => player.skip_until(now => now.phase is :over)
-    :last_verdict => player.give_up()
-  }
-
-  player
-}
-
 test "on every screen, each capital does just what its small letter does" {
   set_time_limit(120s)
-  scene = each(Scene.all)
-  start = Player.at_scene(scene)
+  (ending, phase, keys, is_too_small) = each(
+    (Ending.storm, Phase.swinging, "", false),
+    (Ending.storm, Phase.swinging, "", true),
+    (Ending.storm, Phase.swinging, "p", false),
+    (Ending.storm, Phase.swinging, "q", false),
+    (Ending.storm, Phase.swinging, escape + "y", false),  // That leads to the list.
+    (Ending.storm, Phase.over, "", false),
+    (Ending.missed, Phase.driving, "", false),
+    (Ending.short, Phase.over, "", false),  // That's the road's last verdict.
+  )
+
+  var start = Player.at(:second_leg)
+  place_well(edit start, 1)
+  start.play_to(ending, phase)
+  for key in keys.chars { start.press("{key}") }
   for letter in "abcdefghijklmnopqrstuvwxyz".chars {
     outcomes = [letter, letter.upper_ascii()].map(key => {
-      var player = start.twin()
-      if scene is :small_window { player.session.resize((60, 20)) }
-      _ = player.screen()
+      var player =
+        Player.of(start.app, if is_too_small { (60, 20) } else { (min_columns, min_rows) })
       player.press("{key}")
       (player.session.has_quit(), player.screen())
     })
