@@ -1,4 +1,6 @@
-// A Session runs the view with no terminal.
+// Tests of the whole screen.
+import ./arm { Angle }
+import ./bridge { Bridge }
 import ./game { Ending, Game, Phase }
 import ./keys { Key, escape, left, right }
 import ./players {
@@ -6,84 +8,15 @@ import ./players {
   wait_for_best_angle, wait_for_end, wait_until,
 }
 import ./positions {
-  Place, after_first_leg, after_tick, app_at, build_toward, find_road, place_exactly, travel_to,
+  Place, after_first_leg, after_tick, build_toward, find_road, place_exactly, travel_to,
 }
-import ./samples { level_creek }
-import ./screens { cells_of, number_after, question, steady_advice, warning }
-import ./site { Site, tolerance }
 import ./records { Records, no_records }
 import ./road { Road }
-import ./arm
-import ./bridge { Bridge }
+import ./samples { level_creek }
+import ./screens { cells_of, question, steady_advice, warning }
+import ./sessions { Player, boards, smallest }
+import ./site { Site, tolerance }
 import ./truck
-
-type Player { app: App, session: ui.Session, support: ColorSupport = :true_color }
-
-fn Player.new(size: (Int, Int) = (80, 24)) -> Player { Player.of(App.new(1), size) }
-
-fn Player.of(take app: App, size: (Int, Int) = (min_columns, min_rows)) -> Player {
-  var player = Player { app, session: ui.Session.new(size) }
-  _ = player.screen()
-  player
-}
-
-fn Player.at(place: Place) -> Player { Player.of(app_at(place)) }
-
-fn Player.screen(edit self) -> Text { @frame().text() }
-
-fn Player.frame(edit self) -> tui.Frame {
-  support = @support
-  edit app = @app
-  var shows_verdict = false
-  frame = @session.render((edit provider) => with ui.View = edit provider {
-    shows_verdict = show(edit app, support, is_behind: false)
-  })
-
-  if shows_verdict { app.note_verdict_drawn() }
-  @session.advance(1us)  // As on a real terminal, no two frames are drawn at the same instant.
-  frame
-}
-
-fn Player.press(edit self, keys: Str) {
-  @session.send_keys(keys)
-  _ = @screen()
-}
-
-fn Player.wait(edit self, time: Duration) {
-  for _ in 0..time.ms() / tick_time.ms() {
-    @session.advance(tick_time)
-    _ = @screen()
-  }
-}
-
-// It waits without drawing, which is much quicker, and lets go by Space on a frame that it has
-// drawn.
-Player is Playable {
-  fn current(self) -> read Game { @app.game() }
-  fn step(edit self) { @app.step() }
-
-  fn let_go(edit self) {
-    _ = @screen()
-    @press(" ")
-  }
-}
-
-// Draws only the frame that it stops on.
-fn Player.skip_until(edit self, is_done: fn(Game) -> Bool) {
-  wait_until(edit self, is_done)
-  _ = @screen()
-}
-
-fn Player.play_to(edit self, ending: Ending, phase: Phase) {
-  build_toward(edit self, ending)
-  @skip_until(now => now.phase == phase)
-}
-
-// Stops on the last frame before that, so the next tick brings it.
-fn Player.approach(edit self, ending: Ending, phase: Phase) {
-  build_toward(edit self, ending)
-  @skip_until(now => after_tick(now).phase == phase)
-}
 
 test "the arrows choose a site, and Space starts its clock" {
   var player = Player.new()
@@ -134,9 +67,6 @@ test "the game waits while the window is too small" {
   expect player.session.has_quit()
 }
 
-// The number that follows this title on the screen.
-fn Player.reading(edit self, title: Str) -> Int? { number_after(@screen(), title) }
-
 test "Space fixes the angle that's on the screen, even between two ticks" {
   var player = Player.new()
   player.press(" ")
@@ -145,7 +75,7 @@ test "Space fixes the angle that's on the screen, even between two ticks" {
   seen = player.reading("Angle") else panic("no angle is shown")
   player.session.advance(each(0ms, tick_time - 1ms))
   player.press(" ")
-  expect player.app.game().bridge.left.joints == [arm.Angle(seen)]
+  expect player.app.game().bridge.left.joints == [Angle(seen)]
   expect player.reading("Angle") == seen
 }
 
@@ -160,7 +90,7 @@ test "Space fixes the angle that's on the screen, even if a tick is overdue" {
   time = player.app.game().time
   player.session.advance(each(tick_time, 1s))
   player.press(each(" ", "  "))
-  expect player.app.game().bridge.left.joints == [arm.Angle(seen)]
+  expect player.app.game().bridge.left.joints == [Angle(seen)]
   expect player.app.game().bridge.supply == 11 and player.app.game().time == time + tick_time
 }
 
@@ -240,7 +170,7 @@ test "the picture shows the segment rocking, and the forecast with it" {
 }
 
 test "the truck calls out each joint, and leaves every reading on the screen" {
-  var player = Player.new((min_columns, min_rows))
+  var player = Player.new(smallest)
   player.press(right.repeat(each(0, 3, 4)) + " ")
   player.play_to(each(Ending.closed, :missed), :driving)
   middle = player.app.game().bridge.left.size()
@@ -409,7 +339,7 @@ test "a window that's too small takes no presses, and the game goes on when it g
   _ = player.screen()
   player.press(" ")
   player.wait(100ms)
-  player.session.resize((min_columns, min_rows))
+  player.session.resize(smallest)
   _ = player.screen()
   player.wait(100ms)
   expect player.app.game().bridge == before.bridge and player.app.game().time == before.time + 100ms
@@ -432,15 +362,14 @@ test "only the keys that say so end an attempt or change its bridge" {
   if key == "r" or key == escape or (key == "\r" and phase is :over) {
     expect after == Bridge.new(:creek)
   } else if key == " " and phase is :swinging and not was_paused {
-    expect after.left == before.bridge.left
-      and after.right.joints == [arm.Angle(before.crane.angle)]
+    expect after.left == before.bridge.left and after.right.joints == [Angle(before.crane.angle)]
   } else {
     expect after == before.bridge
   }
 }
 
 test "the whole screen shows the tolerances of the site that was chosen" {
-  var player = Player.new((min_columns, min_rows))
+  var player = Player.new(smallest)
   player.press(left + left + " ")
   expect player.screen().contains("tolerance ±60") and player.screen().contains("tolerance ±10")
 }
@@ -454,7 +383,7 @@ test "Space fixes the last segment, even if the overdue tick would bring the sto
   expect seen.abs() <= 65 and player.screen().contains("Last segment!")
   player.session.advance(tick_time)
   player.press(" ")
-  expect player.app.game().bridge.right.joints.get(3) == arm.Angle(seen)
+  expect player.app.game().bridge.right.joints.get(3) == Angle(seen)
   expect player.app.game().ending() is none
 }
 
@@ -509,25 +438,10 @@ test "the last row lists just the keys that do something" {
     == " enter {if ending is :closed { "next site" } else { "try again" }}  {others}"
 }
 
-// A player at Miller's Creek, whose first segment is swinging near this angle.
-fn Player.watching(angle: Int) -> Player {
-  var player = Player.new()
-  player.press(" ")
-  wait_for_angle(edit player, angle)
-  _ = player.screen()
-  player
-}
-
 fn Player.pause_and_resume(edit self) {
   @press("p")
   @wait(100ms)
   @press("p")
-}
-
-fn Player.advice(edit self) -> Text {
-  screen = @screen()
-  lines = screen.lines()
-  lines[lines.size - 5].trim()
 }
 
 test "Space that comes with a resume does nothing, and isn't remembered" {
@@ -559,7 +473,7 @@ test "Space works again on the frame that ends the second, at the angle that it 
   player.wait(25ms)
   seen = player.reading("Angle") else panic("no angle is shown")
   player.press(" ")
-  expect player.app.game().bridge.left.joints == [arm.Angle(seen)]
+  expect player.app.game().bridge.left.joints == [Angle(seen)]
   expect player.app.game().time_left() == left_at_pause - 1s
   expect player.screen().contains("Storm in 1:10")
 }
@@ -768,26 +682,8 @@ test "any mix of pauses and presses agrees with a game that was never paused" (s
   }
 }
 
-fn Player.shows(edit self, texts: [Str]) -> Bool {
-  screen = @screen()
-  texts.all(text => screen.contains(text))
-}
-
-fn Player.help(edit self) -> Text {
-  screen = @screen()
-  lines = screen.lines()
-  lines[lines.size - 1].trim()
-}
-
-// Whether this key leaves the game and the screen as they are.
-fn Player.ignores(edit self, key: Str) -> Bool {
-  (screen, time) = (@screen(), @app.game().time)
-  @press(key)
-  @screen() == screen and @app.game().time == time
-}
-
 test "Left from the first site shows the road, and Space starts its first leg" {
-  var player = Player.new((min_columns, min_rows))
+  var player = Player.new(smallest)
   player.press(left)
   expect player.shows(["6. The Long Road"])
   player.press(" ")
@@ -918,7 +814,7 @@ test "a bridge that's off by 75 mm and 15 mm/m closes on the second lap" {
   var player = Player.of(find_road((edit app) => {
     travel_to(edit app, 6)
     before = app.road else panic("it's on the road")
-    _ = place_exactly(edit app, level_creek[..7] + [arm.Angle(17)], seconds: 30)
+    _ = place_exactly(edit app, level_creek[..7] + [Angle(17)], seconds: 30)
   }))
 
   player.skip_until(now => now.phase is :over)
@@ -939,7 +835,7 @@ test "on later laps a miss scores nothing, and has a ✗ by the tolerances of it
   var player = Player.of(find_road((edit app) => {
     travel_to(edit app, leg)
     score = app.road?.score else panic("it's on the road")
-    _ = place_exactly(edit app, level_creek[..7] + [arm.Angle(last)])
+    _ = place_exactly(edit app, level_creek[..7] + [Angle(last)])
   }))
 
   player.skip_until(now => now.phase is :over)
@@ -1036,7 +932,7 @@ test "a road that scores nothing is no record" {
 }
 
 test "the list has room for its warning in the smallest window" {
-  var player = Player.new((min_columns, min_rows))
+  var player = Player.new(smallest)
   player.press(right.repeat(each(0..6)))
   expect not player.shows([warning])
   player.app.end_sync(has_worked: false)
@@ -1290,12 +1186,6 @@ test "Escape and q ask until the road's last verdict is up, and then act at once
   expect player.has_left_by(key)
 }
 
-// The road's header, and the gauges or the truck's log.
-fn boards(screen: Str) -> Text {
-  lines = screen.lines()
-  (lines[..2] + lines[lines.size - 5..lines.size - 1]).join("\n")
-}
-
 test "a pause that came just before the last verdict doesn't skip the question" {
   var player = Player.at(:last_spare)
   player.approach(:storm, :over)
@@ -1481,7 +1371,7 @@ test "a verdict that came as the window shrank isn't dismissed before it's drawn
   player.app.step()
   player.session.resize((60, 20))
   expect player.shows(["at least 76 by 22"])
-  player.session.resize((min_columns, min_rows))
+  player.session.resize(smallest)
   player.press("\r")
   expect player.shows(["THE TIPS MISSED"])
   player.press("\r")
@@ -1534,8 +1424,7 @@ test "on every screen, each capital does just what its small letter does" {
   for key in keys.chars { start.press("{key}") }
   for letter in "abcdefghijklmnopqrstuvwxyz".chars {
     outcomes = [letter, letter.upper_ascii()].map(key => {
-      var player =
-        Player.of(start.app, if is_too_small { (60, 20) } else { (min_columns, min_rows) })
+      var player = Player.of(start.app, if is_too_small { (60, 20) } else { smallest })
       player.press("{key}")
       (player.session.has_quit(), player.screen())
     })
