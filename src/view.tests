@@ -1,62 +1,49 @@
-// Tests of the whole screen.
-import ./arm { Angle }
-import ./bridge { Bridge }
-import ./game { Ending, Phase }
-import ./keys { escape, left, right }
-import ./players { Playable, drop_segments, place_near, place_well, wait_for_angle }
-import ./screens { cells_of, question, steady_advice }
+// What the whole screen shows at a site, in a window of any size. The view_ files beside this one
+// each test another topic, with the Player of sessions.tests.
+import ./game { Ending }
+import ./keys { left, right }
+import ./players { Playable, drop_segments, place_well, wait_for_angle }
+import ./screens { cells_of }
 import ./sessions { Player, smallest }
 import ./site { Site }
 import ./truck
 import ./samples
 
-test "the arrows choose a site, and Space starts its clock" {
+test "the header counts the supply and the time, and a dropped segment is announced" {
   var player = Player.new()
-  player.press(right)
-  player.wait(1s)
-  expect player.screen().contains("Otter Falls") and player.app.game().time == 0s
   player.press(" ")
-  player.wait(1s)
-  expect player.app.game().time == 1s
+  expect player.screen().contains("Supply 12 ■■■■■■■■□□□□ 4 spare")
+  expect player.screen().contains("Storm in 1:15")
+  drop_segments(edit player, 1)
+  expect player.screen().contains("Supply 11 ■■■■■■■■□□□ 3 spare")
+  expect player.screen().contains("in the river")
 }
 
-test "p pauses and resumes, r starts again, and Escape goes back to the sites" {
-  var player = Player.new()
-  player.press(" ")
-  place_near(edit player, [30])
-  player.press("p")
-  paused_at = player.app.game().time
-  player.wait(100ms)
-  player.press("p")
-  player.wait(100ms)
-  expect player.app.game().time == paused_at + 100ms
-  player.press("r")
-  expect player.app.game().bridge.left.size() == 0 and player.app.mode is :playing
-  player.press(escape)
-  expect player.app.mode is :choosing
+test "the whole screen shows the tolerances of the site that was chosen" {
+  var player = Player.new(smallest)
+  player.press(left + left + " ")
+  expect player.screen().contains("tolerance ±60") and player.screen().contains("tolerance ±10")
 }
 
-test "Space can't skip the report, and Enter moves on only from a bridge that closed" {
-  ending = each(Ending.closed, :missed)
+test "only the first two sites mark the best angle" {
   var player = Player.new()
-  player.press(" ")
-  player.play_to(ending, :driving)
-  player.press("  \r  ")
-  expect player.app.game().phase is :over
-  player.press("\r")
-  expect player.app.site() == if ending is :closed { :falls } else { :creek }
-  expect player.app.game().bridge.left.size() == 0
+  offset = each(0..5)
+  player.press(right.repeat(offset) + " ")
+  player.skip_until(now => now.phase is :swinging)
+  expect player.screen().contains("▼") == (offset < 2)
 }
 
-test "the game waits while the window is too small" {
-  var player = Player.new()
+test "the picture shows the segment rocking, and the forecast with it" {
+  var player = Player.new(), pictures = Set<Text>()
   player.press(" ")
-  player.session.resize((60, 24))
-  expect player.screen().contains("at least 76 by 22")
-  player.wait(1s)
-  expect player.app.game().time == 0s
-  player.press("q")
-  expect player.session.has_quit()
+  for angle in [-40, 0, 40] {
+    wait_for_angle(edit player, angle)
+    picture = player.screen().lines()[1..19].join("\n")
+    expect picture.contains("▄█▄") and picture.contains("⠉⠉")
+    pictures.add(picture.replace("~", " "))
+  }
+
+  expect pictures.size == 3
 }
 
 test "the last segment closes the bridge exactly when the gaps shown are within the tolerance shown" {
@@ -80,35 +67,20 @@ test "the last segment closes the bridge exactly when the gaps shown are within 
   expect outcomes.size == 2
 }
 
-test "the header counts the supply and the time, and a dropped segment is announced" {
+test "the storm's clock is red from 0:15, and Enter on its verdict tries again" {
   var player = Player.new()
-  player.press(" ")
-  expect player.screen().contains("Supply 12 ■■■■■■■■□□□□ 4 spare")
-  expect player.screen().contains("Storm in 1:15")
-  drop_segments(edit player, 1)
-  expect player.screen().contains("Supply 11 ■■■■■■■■□□□ 3 spare")
-  expect player.screen().contains("in the river")
-}
-
-test "only the first two sites mark the best angle" {
-  var player = Player.new()
-  offset = each(0..5)
-  player.press(right.repeat(offset) + " ")
-  player.skip_until(now => now.phase is :swinging)
-  expect player.screen().contains("▼") == (offset < 2)
-}
-
-test "the picture shows the segment rocking, and the forecast with it" {
-  var player = Player.new(), pictures = Set<Text>()
-  player.press(" ")
-  for angle in [-40, 0, 40] {
-    wait_for_angle(edit player, angle)
-    picture = player.screen().lines()[1..19].join("\n")
-    expect picture.contains("▄█▄") and picture.contains("⠉⠉")
-    pictures.add(picture.replace("~", " "))
+  player.press(left + left + " ")
+  for seconds in reverse 0..=55 {
+    player.skip_until(now => now.seconds_left() == seconds)
+    header = cells_of(player.frame())[0]
+    end = header.find_last_where(cell => cell.glyph != ' ') else panic("there's no header")
+    expect player.shows(["Storm in 0:{seconds.zero_pad(2)}"])
+    expect header[end].has_ink(if seconds >= 16 { color.plain } else { color.bad })
   }
 
-  expect pictures.size == 3
+  expect player.help() == "enter try again  r restart  escape sites  q quit"
+  player.press("\r")
+  expect player.shows(["Thunder Gorge", "Supply 15 ", "Storm in 0:55"])
 }
 
 test "the truck calls out each joint, and leaves every reading on the screen" {
@@ -151,41 +123,6 @@ test "the picture shows the driver's cry at each joint, and the log counts them"
   expect screen.lines()[22].ends_with("░ 0%")
 }
 
-test "the list gives each site's hint and supply, and Enter starts one too" {
-  var player = Player.new()
-  expect player.shows([
-    "Press when the yellow needle reaches the surveyor's ▼.",
-    "8 segments across, 4 to spare",
-  ])
-
-  player.press(right + right)
-  expect player.shows([
-    "No surveyor's mark here. Keep both gaps small.",
-    "10 segments across, 3 to spare",
-  ])
-
-  expect player.help() == "space start  left previous site  right next site  q quit"
-  player.press("\r")
-  expect player.app.mode is :playing
-  expect player.shows(["Rubber Canyon", "Supply 13 ", "Storm in 1:00"])
-}
-
-test "the storm's clock is red from 0:15, and Enter on its verdict tries again" {
-  var player = Player.new()
-  player.press(left + left + " ")
-  for seconds in reverse 0..=55 {
-    player.skip_until(now => now.seconds_left() == seconds)
-    header = cells_of(player.frame())[0]
-    end = header.find_last_where(cell => cell.glyph != ' ') else panic("there's no header")
-    expect player.shows(["Storm in 0:{seconds.zero_pad(2)}"])
-    expect header[end].has_ink(if seconds >= 16 { color.plain } else { color.bad })
-  }
-
-  expect player.help() == "enter try again  r restart  escape sites  q quit"
-  player.press("\r")
-  expect player.shows(["Thunder Gorge", "Supply 15 ", "Storm in 0:55"])
-}
-
 test "a miss says how far off the tips were" {
   var player = Player.new()
   player.press(" ")
@@ -203,6 +140,32 @@ test "an unfinished bridge says what stopped it" {
   player.skip_until(now => now.phase is :over)
   expect player.screen().contains(if drops == 0 { "THE STORM IS HERE" } else { "TOO FEW SEGMENTS" })
   expect player.screen().contains("still needs 8 segments")
+}
+
+test "the game waits while the window is too small" {
+  var player = Player.new()
+  player.press(" ")
+  player.session.resize((60, 24))
+  expect player.screen().contains("at least 76 by 22")
+  player.wait(1s)
+  expect player.app.game().time == 0s
+  player.press("q")
+  expect player.session.has_quit()
+}
+
+test "a window that's too small takes no presses, and the game goes on when it grows" {
+  var player = Player.new()
+  player.press(" ")
+  player.skip_until(now => now.phase is :swinging)
+  before = copy player.app.game()
+  player.session.resize(each((min_columns - 1, min_rows), (min_columns, min_rows - 1)))
+  _ = player.screen()
+  player.press(" ")
+  player.wait(100ms)
+  player.session.resize(smallest)
+  _ = player.screen()
+  player.wait(100ms)
+  expect player.app.game().bridge == before.bridge and player.app.game().time == before.time + 100ms
 }
 
 test "a terminal with few colors gets no hills to mistake for the bridge" {
@@ -243,131 +206,5 @@ test "any play can be drawn in a window of any size" (
 
     screen = player.screen()
     expect screen.contains("Storm in") or screen.contains("Make the window")
-  }
-}
-
-test "Left goes to the previous site" {
-  var player = Player.new()
-  player.press(left + left)
-  expect player.screen().contains("5. Thunder Gorge")
-}
-
-test "a window that's too small takes no presses, and the game goes on when it grows" {
-  var player = Player.new()
-  player.press(" ")
-  player.skip_until(now => now.phase is :swinging)
-  before = copy player.app.game()
-  player.session.resize(each((min_columns - 1, min_rows), (min_columns, min_rows - 1)))
-  _ = player.screen()
-  player.press(" ")
-  player.wait(100ms)
-  player.session.resize(smallest)
-  _ = player.screen()
-  player.wait(100ms)
-  expect player.app.game().bridge == before.bridge and player.app.game().time == before.time + 100ms
-}
-
-// The claims on App cover an attempt until `begin` starts another. This checks which keys may
-// lead to that, and that no key but Space lets a segment go.
-test "only the keys that say so end an attempt or change its bridge" {
-  var player = Player.new()
-  player.press(" ")
-  place_near(edit player, [32])
-  phase = each(Phase.all)
-  player.play_to(if phase is :driving | :over { :missed } else { :storm }, phase)
-  if each(false, true) { player.press("p") }
-
-  (before, was_paused) = (copy player.app.game(), player.app.mode is :paused)
-  key = each(" ", "\r", "p", "r", escape, left, right, "x")
-  player.press(key)
-  after = player.app.game().bridge
-  if key == "r" or key == escape or (key == "\r" and phase is :over) {
-    expect after == Bridge.new(:creek)
-  } else if key == " " and phase is :swinging and not was_paused {
-    expect after.left == before.bridge.left and after.right.joints == [Angle(before.crane.angle)]
-  } else {
-    expect after == before.bridge
-  }
-}
-
-test "the whole screen shows the tolerances of the site that was chosen" {
-  var player = Player.new(smallest)
-  player.press(left + left + " ")
-  expect player.screen().contains("tolerance ±60") and player.screen().contains("tolerance ±10")
-}
-
-test "the last row lists just the keys that do something" {
-  var player = Player.new()
-  player.press(" ")
-  others = "r restart  escape sites  q quit"
-  expect player.screen().lines().last() == " space fix the segment  p pause  {others}"
-  ending = each(Ending.closed, :missed)
-  player.play_to(ending, :driving)
-  expect player.screen().lines().last() == " enter skip the drive  {others}"
-  player.press("p\r")
-  expect player.screen().lines().last()
-    == " enter {if ending is :closed { "next site" } else { "try again" }}  {others}"
-}
-
-test "a site by itself restarts with nothing let go" {
-  var player = Player.watching(30)
-  if each(false, true) { player.press("p") }
-  expect player.help().contains("r restart")
-  player.press("r")
-  expect player.app.game().time == 0s and player.app.mode is :playing
-}
-
-test "the letters work with Caps Lock on, and the help keeps the small ones" {
-  var player = Player.at(:second_leg)
-  player.skip_until(now => now.phase is :swinging)
-  player.press("P")
-  expect player.shows(["Paused"]) and player.help() == "p resume  escape sites  q quit"
-  player.press("P")
-  expect player.advice() == steady_advice
-  player.press("Q")
-  expect player.shows([question]) and player.help() == "y abandon and quit  n stay  escape stay"
-  player.press("N")
-  player.wait(1s)
-  place_near(edit player, [0])
-  player.press("R")
-  expect player.shows(["Supply 14 ", " 3 spare"])
-
-  if each(true, false) {
-    player.press("Q")
-    player.press("Y")
-  } else {
-    player.session.resize((60, 20))
-    expect player.shows(["press q to quit"])
-    player.press("Q")
-  }
-
-  expect player.session.has_quit()
-}
-
-test "on every screen, each capital does just what its small letter does" {
-  set_time_limit(120s)
-  (ending, phase, keys, is_too_small) = each(
-    (Ending.storm, Phase.swinging, "", false),
-    (Ending.storm, Phase.swinging, "", true),
-    (Ending.storm, Phase.swinging, "p", false),
-    (Ending.storm, Phase.swinging, "q", false),
-    (Ending.storm, Phase.swinging, escape + "y", false),  // That leads to the list.
-    (Ending.storm, Phase.over, "", false),
-    (Ending.missed, Phase.driving, "", false),
-    (Ending.short, Phase.over, "", false),  // That's the road's last verdict.
-  )
-
-  var start = Player.at(:second_leg)
-  place_well(edit start, 1)
-  start.play_to(ending, phase)
-  for key in keys.chars { start.press("{key}") }
-  for letter in "abcdefghijklmnopqrstuvwxyz".chars {
-    outcomes = [letter, letter.upper_ascii()].map(key => {
-      var player = Player.of(start.app, if is_too_small { (60, 20) } else { smallest })
-      player.press("{key}")
-      (player.session.has_quit(), player.screen())
-    })
-
-    expect outcomes[0] == outcomes[1]
   }
 }
