@@ -1,7 +1,10 @@
 // What surrounds a game: choosing a site or the road, pausing, leaving, and the records.
 //
+// Whether a key does anything is decided here alone. Each method asks a question such as
+// `can_restart`, and the view asks the same one for its key help.
+//
 // A method that takes `now`, the screen's clock, acts on the frame that the player sees then, as
-// src/playback.stet explains.
+// src/playback.stet explains. A question's `seen` is that frame, or for the help the next one.
 part app_rules
 
 import random
@@ -9,7 +12,9 @@ import ./bridge { builds_on, is_unstarted }
 import ./game { Game, is_press_outcome }
 import ./playback { Playback, has_drawn_verdict, hides_tick, is_in_step }
 import ./records { Records, covers }
-import ./road { Road, gives_nothing_free, is_built_on, is_last_attempt, is_new, is_scored, is_step }
+import ./road {
+  NextStep, Road, gives_nothing_free, is_built_on, is_last_attempt, is_new, is_scored, is_step,
+}
 import ./scorebook { Scorebook, awaits_sync }
 import ./site { Site, weather }
 import ./truck { Stars }
@@ -22,6 +27,9 @@ pub type Exit = list | quit
 
 // `asking` waits to hear whether to abandon the road.
 pub type Mode = choosing | playing | paused | asking(Exit, was_paused: Bool)
+
+// Where `go_on` leads, once the building has stopped.
+pub type WayOn = skip_drive | next_site | try_again | road(NextStep)
 
 // Where an attempt is made: at a site by itself, or on the leg that a road has reached.
 type Course = site(Site) | road(Road)
@@ -38,18 +46,18 @@ pub type App {
   // Each of these rules is spelled out in src/app_rules.stet.
   claim is_on_course(self) and has_counted_records(self)
 
-  // An attempt lasts until one of these four begins another, and only a press builds on it.
-  claim every pub method except [choose, start, restart, go_on] {
+  // An attempt lasts until one of these begins another, and only a press builds on it.
+  claim every pub method except [choose, show_list, start, restart, go_on] {
     keeps_joints(old self, self)
       and stands_still_while_stopped(old self, self)
       and waits_after_resume(old self, self)
   }
-  claim every pub method except [choose, start, restart, go_on, release] {
+  claim every pub method except [choose, show_list, start, restart, go_on, release] {
     builds_nothing(old self, self)
   }
 
   // A road lasts through its attempts, until the player leaves it or starts afresh.
-  claim every pub method except [choose, start] {
+  claim every pub method except [choose, show_list, start] {
     gives_road_nothing_free(old self, self)
       and spends_nothing_on_untouched(old self, self)
       and asks_for_free(old self, self)
@@ -145,8 +153,11 @@ fn App.begin(edit self, course: Course, mode: Mode) {
   if is_new_road or (mode is :choosing and not was_choosing) { @scorebook.request_sync() }
 }
 
-// Leaves the game, and shows the entry that's `offset` places on.
+// Shows the list at the entry that's `offset` places on.
 pub fn App.choose(edit self, offset: Int) { @begin(course_at(@place() + offset), :choosing) }
+
+// Leaves the game for its own entry in the list.
+pub fn App.show_list(edit self) { @begin(course_at(@place()), :choosing) }
 
 // Starts the site, or the whole road, afresh.
 pub fn App.start(edit self) {
@@ -163,7 +174,6 @@ pub fn App.start(edit self) {
 // A pause or a question hides the verdict of `seen`.
 pub fn App.is_on_verdict(self, seen: Game) -> Bool { @mode is :playing and seen.phase is :over }
 
-// Whether r works, when the screen shows `seen`.
 pub fn App.can_restart(self, seen: Game) -> Bool {
   if @mode is :choosing | :asking(_, _) { return false }
   road = @road else return true
@@ -193,30 +203,56 @@ pub fn App.restart(edit self, now: Duration) {
   }
 
   if not @can_restart(@playback.seen(now)) { return }
-  if @road is some(road) { @begin(:road(road.after_step()), :playing) } else { @start() }
+  @begin(@next_course(), :playing)
 }
 
-// Moves on from a verdict.
+// The same site again, or wherever the road's next step leads.
+fn App.next_course(self) -> Course {
+  if @road is some(road) { :road(road.after_step()) } else { :site(@site()) }
+}
+
+pub fn App.way_on(self, seen: Game) -> WayOn? {
+  if @mode is not :playing { return none }
+  match seen.phase {
+    :settling | :swinging => none
+    :driving => :skip_drive
+    :over if @road is some(road) => :road(road.next_step())
+    :over => if seen.ending() == :closed { :next_site } else { :try_again }
+  }
+}
+
+// Skips the truck's drive, or moves on from a verdict.
 pub fn App.go_on(edit self, now: Duration) {
-  claim if old @mode is not :playing or not has_drawn_verdict(old @playback) {
+  claim if old @mode is :playing and (old @playback).seen(now).phase is :driving {
+    @mode is :playing and builds_nothing(old self, self) and waits_after_resume(old self, self)
+  } else if old @mode is not :playing or not has_drawn_verdict(old @playback) {
     identical(self, old self)
   } else if old @road is some(before) {
     @road is some(after) and is_step(before, after) and has_just_begun(self)
   }
 
-  if not @is_on_verdict(@playback.seen(now)) { return }
-  if @road is some(road) { return @begin(:road(road.after_step()), :playing) }
-  if @game().ending() == :closed { @choose(1) } else { @start() }
+  way = @way_on(@playback.seen(now)) else return
+  match way {
+    :skip_drive => @playback.skip_drive(now)
+    :next_site => @choose(1)
+    :try_again | :road(_) => @begin(@next_course(), :playing)
+  }
+}
+
+// Space and p are for this part of an attempt. Once it's over, a late press can't skip the report.
+pub fn App.is_at_work(self, seen: Game) -> Bool {
+  @mode is :playing and seen.phase is :settling | :swinging
 }
 
 pub fn App.pause(edit self, now: Duration) {
-  claim if old @mode is :playing {
-    @mode is :paused and identical(@game(), (old @playback).seen(now))
+  spec seen = (old @playback).seen(now)
+  claim if old @mode is :playing and seen.phase is :settling | :swinging {
+    @mode is :paused and identical(@game(), seen)
   } else {
     identical(self, old self)
   }
 
-  if @mode is not :playing { return }
+  if not @is_at_work(@playback.seen(now)) { return }
   @playback.take_back_unseen(now)
   @mode = :paused
 }
@@ -304,10 +340,6 @@ pub fn App.release(edit self, now: Duration) {
 
 fn App.can_release(self, seen: Game) -> Bool {
   @mode is :playing and seen.phase is :swinging and not @is_steadying(seen)
-}
-
-pub fn App.skip_drive(edit self, now: Duration) {
-  if @mode is :playing and @playback.seen(now).phase is :driving { @playback.skip_drive(now) }
 }
 
 pub fn App.tick(edit self, now: Duration) {

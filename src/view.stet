@@ -2,7 +2,7 @@
 import colors { ColorSupport }
 import extra/term_ui as ui
 import extra/tui
-import ./app { App, Exit }
+import ./app { App, Exit, WayOn }
 import ./cards
 import ./color
 import ./game { tick_time }
@@ -72,6 +72,7 @@ fn is_letter_pressed(letter: Char, help: Str = "") -> Bool {
   ui.is_pressed(:char(letter), help: help) or ui.is_pressed(:char(letter.upper_ascii()))
 }
 
+// Each mode has its own keys. Whether one does anything at the moment is for App to say.
 fn handle_keys(edit app: App) {
   match app.mode {
     :choosing => handle_menu_keys(edit app)
@@ -94,7 +95,7 @@ fn ask_or_leave(edit app: App, exit: Exit) {
 
 fn leave(edit app: App, exit: Exit) {
   match exit {
-    :list => app.choose(0)
+    :list => app.show_list()
     :quit => ui.quit()
   }
 }
@@ -119,33 +120,21 @@ fn handle_menu_keys(edit app: App) {
 // in every phase, and does what it would have done on the last frame.
 fn handle_game_keys(edit app: App) {
   now = ui.elapsed()
-  (space_help, p_help, enter_help) = key_help(app)
-  seen = app.playback.seen(now).phase
+  is_at_work = app.is_at_work(app.game())
+  space_help = if is_at_work { "fix the segment" } else { "" }
   if ui.is_pressed(:char(' '), help: space_help) { app.release(now) }
-  if is_letter_pressed('p', help: p_help) and seen is :settling | :swinging { app.pause(now) }
-
-  if ui.is_pressed(:enter, help: enter_help) {
-    match seen {
-      :settling | :swinging => {}
-      :driving => app.skip_drive(now)
-      :over => app.go_on(now)
-    }
-  }
+  if is_letter_pressed('p', help: if is_at_work { "pause" } else { "" }) { app.pause(now) }
+  if ui.is_pressed(:enter, help: enter_help(app.way_on(app.game()))) { app.go_on(now) }
 }
 
-// For Space, p and Enter. Space does nothing once the building stops, so that a late press can't
-// skip the report.
-fn key_help(app: App) -> (Text, Text, Text) {
-  match app.game().phase {
-    :settling | :swinging => ("fix the segment", "pause", "")
-    :driving => ("", "", "skip the drive")
-    :over => ("", "", verdict_help(app))
+fn enter_help(way: WayOn?) -> Text {
+  match way {
+    none => ""
+    some(:skip_drive) => "skip the drive"
+    some(:next_site) => "next site"
+    some(:try_again) => "try again"
+    some(:road(step)) => step_help(step)
   }
-}
-
-fn verdict_help(app: App) -> Text {
-  if app.road is some(road) { return step_help(road.next_step()) }
-  if app.game().ending() == :closed { "next site" } else { "try again" }
 }
 
 fn restart_help(app: App) -> Text {
