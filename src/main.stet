@@ -2,14 +2,14 @@
 //
 // Runs the game on the terminal until the player quits.
 import cli
+import colors { ColorSupport }
 import io
 import screen_io { ScreenIo }
 import terminal
 import extra/term_ui as ui
 import ./app { App }
-import ./output { Output, Progress, WatchedScreen }
+import ./output
 import ./records_file
-import ./view
 
 // Build a bridge from both banks of a gorge, and make its halves meet before the storm.
 data Options is cli.Cli {}
@@ -31,25 +31,24 @@ fn sync_records(edit app: App) {
   app.end_sync(has_worked: true)
 }
 
-// Takes over the terminal, runs the view until it ends, and then puts the terminal back.
+// Runs the view, and keeps the records in step with their file from start to end.
+fn run_with_records(edit app: App, support: ColorSupport) -> ui.Ending {
+  sync_records(edit app)
+  ending = output.run_view(edit app, support, after_pass: (edit draft) => {
+    if draft.scorebook.is_sync_due { sync_records(edit draft) }
+  })
+
+  // The last try is made before the screen is given back, where a signal can't end the program
+  // before it has reported.
+  if app.scorebook.last_sync_failed { sync_records(edit app) }
+  ending
+}
+
+// Takes over the terminal for the game, and then puts it back.
 fn run_on_screen(edit app: App) -> ui.Ending {
   support = terminal.palette(:output)
   (ending, received) = terminal.full_screen(time_to_stop, screen => with ScreenIo = screen.io() {
-    sync_records(edit app)
-    options = ui.Options { uses_mouse: false, palette: support }
-    ended = with Output = Progress.new(), ScreenIo = WatchedScreen {} {
-      ui.run(edit app, options, (edit draft, edit provider) => with ui.View = edit provider {
-        now = Clock.monotonic()
-        if Output.has_drawn_verdict(now) { draft.note_verdict_drawn() }
-        shows_verdict = view.show(edit draft, support, is_behind: Output.is_behind(now))
-        Output.end_pass(shows_verdict)
-        if draft.scorebook.is_sync_due { sync_records(edit draft) }
-      })
-    }
-
-    // The last try is made here, where a signal can't end the program before it has reported.
-    if app.scorebook.last_sync_failed { sync_records(edit app) }
-    ended
+    run_with_records(edit app, support)
   })
 
   // If a signal stopped the program, it exits by that signal once main has returned.

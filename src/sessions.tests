@@ -37,12 +37,12 @@ pub fn Player.watching(angle: Int) -> Player {
 pub fn Player.frame(edit self) -> tui.Frame {
   support = @support
   edit app = @app
-  var shows_verdict = false
+  var in_sight = view.InSight.no_verdict
   frame = @session.render((edit provider) => with ui.View = edit provider {
-    shows_verdict = view.show(edit app, support, is_behind: false)
+    in_sight = view.show(edit app, support, is_behind: false)
   })
 
-  if shows_verdict { app.note_verdict_drawn() }
+  if in_sight is :verdict { app.note_verdict_drawn() }  // A Session has no terminal to wait for.
   @session.advance(1us)  // As on a real terminal, no two frames are drawn at the same instant.
   frame
 }

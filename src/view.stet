@@ -14,11 +14,13 @@ import ./scene
 const min_columns = 76
 const min_rows = 22
 
+// What a pass has put on the screen. src/output.stet works out from that when a verdict is drawn.
+pub type InSight = verdict | no_verdict
+
 // This runs again after every key or timer, so the state changes only inside handlers.
 // `is_behind` says that the terminal hasn't taken the last frame yet, and the game waits for it.
-// Returns whether a verdict is in view.
-pub fn show(edit app: App, support: ColorSupport, is_behind: Bool) -> Bool {
-  var shows_verdict = false
+pub fn show(edit app: App, support: ColorSupport, is_behind: Bool) -> InSight {
+  var in_sight = InSight.no_verdict
   ui.with_size((columns, rows) => {
     if columns < min_columns or rows < min_rows {
       // The game waits, since its timer isn't running.
@@ -26,7 +28,7 @@ pub fn show(edit app: App, support: ColorSupport, is_behind: Bool) -> Bool {
       if is_letter_pressed('q') { ui.quit() }
     } else {
       show_game(app, support)
-      shows_verdict = app.is_on_verdict(app.game())
+      if app.is_on_verdict(app.game()) { in_sight = :verdict }
       handle_keys(edit app)
       if app.mode is :playing and ui.every("tick", tick_time) and not is_behind {
         app.tick(ui.elapsed())
@@ -34,7 +36,7 @@ pub fn show(edit app: App, support: ColorSupport, is_behind: Bool) -> Bool {
     }
   })
 
-  shows_verdict
+  in_sight
 }
 
 fn show_game(app: App, support: ColorSupport) {
