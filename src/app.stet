@@ -1,10 +1,10 @@
 // What surrounds a game: choosing a site or the road, pausing, leaving, and the records.
 //
-// Whether a key does anything is decided here alone. Each method asks a question such as
-// `can_restart`, and the view asks the same one for its key help.
+// Whether a key does anything is decided here alone, by a test such as `can_restart`. The view uses
+// the same tests for its key help.
 //
 // A method that takes `now`, the screen's clock, acts on the frame that the player sees then, as
-// src/playback.stet explains. A question's `seen` is that frame, or for the help the next one.
+// src/playback.stet explains. A test is given that frame as `seen`, or for the help the next one.
 part app_rules
 
 import random
