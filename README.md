@@ -1,23 +1,37 @@
 # Meet in the Middle
 
-A game for the terminal. Two arms of a bridge grow toward each other over a gorge while a storm
-rolls in. A crane rocks each new segment, and you press Space to fix it for good. Aim high, because
-every new piece makes the earlier ones sag. Then a test truck drives across and reports every bump.
+Meet in the Middle is a game for the terminal. Two arms of a bridge grow toward each other over a
+gorge while a storm rolls in. A crane rocks each new segment, and you press Space to fix it for
+good. You have to aim high, because every new piece makes the earlier ones sag. When the tips meet
+or miss, a test truck drives across and reports every bump.
+
+## Your first bridge
+You need the Stet toolchain, and a UTF-8 terminal of at least 76 by 22. The game looks best in
+24-bit color. In this folder, build it and run it:
 
     stet build
     tmp/main
 
-It needs a UTF-8 terminal of at least 76 by 22, and looks best in 24-bit color.
+1. The list opens at Miller's Creek. Press Space or Enter to start.
+2. Watch the Angle gauge below the picture, and press Space when its yellow needle reaches the ▼.
+   For the first segment, that's at +32.
+3. Do the same for the other seven segments, within the 75 seconds on the storm's clock. The banks
+   take turns. Perfect presses would be at +32, +32, +18, +18, +8, +8, +2 and +2, but the ▼ moves to
+   make up for your slips, so follow it.
+4. The truck drives across, and the verdict says "THE TIPS MEET!" with your stars. Press Enter for
+   the next site, or q to quit. If the tips missed, Enter tries again.
 
 ## How to play
 
 | Key | What it does |
 |-|-|
-| Left, Right | Choose one of five sites, or the Long Road |
-| Space | Start, and then fix the swinging segment |
-| Enter | Skip the truck's drive, and then go on or try again |
-| p, r, Escape, q | Pause, restart, go back to the sites, quit |
-| y, n | Answer "Abandon the road?" |
+| Left, Right | They choose one of five sites, or the Long Road. |
+| Space | It starts a game, and then fixes the swinging segment. |
+| Enter | It starts a game too. Later it skips the truck's drive, and then goes on or tries again. |
+| p | It pauses the game, or resumes it. |
+| r | It restarts the site. |
+| Escape, q | Escape goes back to the list, and q quits. |
+| y, n | They answer "Abandon the road?" |
 
 The letters work with Caps Lock on too.
 
@@ -25,11 +39,13 @@ The letters work with Caps Lock on too.
   every later segment is aimed exactly as high as it will sag. For the last segment they show just
   what you'll get. Both gaps have to be within their tolerance.
 - On the first two sites, a **▼** marks the angle that best makes up for your errors so far.
-- Let go in the red **×** zone, and the segment falls into the river. There are only a few spares.
+- If you let go in the red **×** zone, the segment falls into the river. There are only a few
+  spares.
 - The crane gets faster and gustier as the storm nears. Finish before it arrives.
-- A pause leaves the picture and the gauges up, so take your time to think. But it won't aim for
-  you: **Space does nothing for the first second after you resume**, while the swing and the storm's
-  clock go on. If a segment is swinging, the advice line says "Steady..." until Space works again.
+- A pause leaves the picture, the gauges and the advice line as they were, so take your time to
+  think. But it won't aim for you: **Space does nothing for the first second after you resume**,
+  while the swing and the storm's clock go on. If a segment is swinging, the advice line says
+  "Steady..." until Space works again.
 - A bridge that closes earns a star. It earns two if 60% of the driver's coffee survives the ride,
   and three for 80%. If it misses, the verdict has a ✗ after each gap that failed.
 
@@ -39,8 +55,8 @@ The second lap has 75% of each site's tolerances and the third 50%, and neither 
 
 - You start with **4 spares** for the whole road. A leg's supply is its span plus your spares, and
   what's left goes on to the next leg.
-- A closed bridge scores **100 a star, and 5 for each second** on the storm's clock. Three stars also
-  earn a spare, unless you have 6. Closing leg 15 adds 100 for each spare that you then have.
+- A closed bridge scores **100 a star, and 5 for each second** on the storm's clock. Three stars
+  also earn a spare, unless you have 6. Closing leg 15 adds 100 for each spare that you then have.
 - Enter on a closed leg's verdict starts the next leg.
 - **A rebuild costs 2 spares**, and gives you a fresh clock. Press Enter or r after a miss or the
   storm. r also works sooner, once you've let a segment go, so a second tap costs nothing. You get
@@ -50,7 +66,8 @@ The second lap has 75% of each site's tolerances and the third 50%, and neither 
 - From the press that closes leg 1 until the road's last verdict, **Escape and q ask first**:
   "Abandon the road? You can't come back to it." The game stops while it asks. y goes to the list or
   quits, and your records stand. n or Escape takes you back to where you were, and Space then waits
-  a second, as after a pause. Ctrl-C never asks, and nor does q while the window is too small.
+  a second, as after a pause. Ctrl-C and signals never ask, and nor does q while the window is too
+  small.
 
 ## Records
 The list shows each site's best stars, your best score on the road, and the most legs that you've
@@ -64,109 +81,51 @@ record.
 
 **To clear your records,** quit every copy of the game and delete that file.
 
-While the last save has failed, the list and every verdict say "Records aren't being saved." The disk
-is full, or the file is damaged, or can't be read or written. The game leaves it as it is, and keeps
-your records until you quit. Make room, or mend or delete the file, and they're saved the next time
-that you set a record, come back to the list or quit. If the game ends with a record that you set and
-it never saved, even by Ctrl-C or SIGTERM, it prints this on standard error, and exits as usual:
+While the last save has failed, the list and every verdict say "Records aren't being saved." The
+disk is full, or the file is damaged, or can't be read or written. The game leaves it as it is, and
+keeps your records until you quit. Make room, or mend or delete the file, and they're saved the next
+time that you set a record, come back to the list or quit. If the game ends with a record that you
+set and it never saved, even by Ctrl-C or SIGTERM, it prints this on standard error, and exits as
+usual:
 
     meet-in-the-middle: your new records weren't saved.
 
-## What's proved
-These rules hold unless the game panics, and the next section says where their proofs stop. An
-attempt lasts until you restart, rebuild, go on or leave. A press means Space, a tick is one 25 ms
-step of the game, and the question is "Abandon the road?".
+## Limits
+- The game needs a fast link to its terminal: about 150 KB/s at 80 by 24, and 600 KB/s at 200 by 50.
+  On a slower one, Space can fix a frame that hasn't been shown yet.
+- records.json can't be a link to a file in another folder, though the folder itself may be a link.
+- Escape is lost if another key follows within 50 ms.
 
-### Building
-- During an attempt, a fixed joint never changes, and only a press changes the bridge. Time, wind,
-  the truck and a pause never move an arm or take a segment, and a paused game stands still.
-- No segment is let go until the game's clock has run a full second since the last resume. A press
-  before then changes nothing at all. Outside that second, a pause and the question, a press always
-  lets a swinging segment go.
-- A pause stops the game as it was, even if a tick arrives with it. Resuming leaves the swing, the
-  storm's clock and the bridge alone.
-- Letting go of a swinging segment takes exactly one from the supply. If the bolts reach that far,
-  it's fixed at the crane's angle, on the arm whose turn it is, and the other arm is left alone.
-  Otherwise it falls, and neither arm changes. A press at any other time leaves the bridge and the
-  supply as they were.
-- A press that arrives together with a tick counts as coming before it, so it gets the earlier angle.
-- A new piece lowers and tilts down every earlier piece of its arm.
-- An error at one joint changes nothing before it, and grows steadily with the distance beyond it.
-- The banks take turns. Every segment is in the supply, in an arm or in the river. The work is called
-  off for lack of segments exactly when more were lost than there were spares.
-- While a segment swings within the bolts' reach, the forecast is the finished bridge with that
-  angle next, and each later joint aimed as high as it will sag. For the last segment it's exactly
-  the bridge that a press gives.
+## What's proved and what's only tested
+These rules are proved for any way of playing, unless the game panics:
+- During an attempt, a fixed joint never changes, only a press changes the bridge, and no segment
+  appears or vanishes. Each new piece lowers the earlier ones on its arm, and an error carries only
+  into what's beyond it.
+- The bridge closes exactly when it's complete and its tips agree within the tolerance. The truck
+  has the right reading for every joint, and the stars follow from the coffee that's left.
+- Nothing moves during a pause or the question, and no segment is let go for a second after either.
+- The road's legs, score and spares follow the rules above.
+- No record is lowered in the running game, or in the text that a save is about to write.
 
-### The verdict
-- The bridge closes exactly when it's complete and its tips agree in height and slope within its
-  tolerance, which is the site's or the leg's.
-- The verdict that's chosen says closed, missed or too few segments exactly when that's so. It
-  blames the storm exactly when the storm's clock has run out, which can't happen to a finished
-  bridge.
-- The truck has a reading for every joint, which equals the change in the road's slope and height
-  there. A finished bridge gets its verdict only after the truck has set out, and by then every
-  joint counts as crossed, even if the drive was skipped.
-- Until the game has been told that a verdict was drawn, you can't go on from it, and it doesn't
-  count as up for a restart or for the question. Telling it at the right time is only tested.
-- A bridge earns stars exactly when it closes: two from 60% of the coffee, and three from 80%. A
-  site's best stars are raised by the press that earns them, and never by one on the road.
+The proofs take figures such as each site's tolerances as given, and they stop at the screen, the
+keyboard, the timer and the disk. So it's only tested that the screen shows what the rules worked
+out, that each key does its job, that a key applies to the frame that you saw, and that saved
+records survive a kill, a failing disk or another copy. The same goes for the warnings about unsaved
+records, the crane's swing, the ▼ and how much coffee a bump spills. It isn't proved that the game
+never panics.
 
-### The road
-- A road starts on leg 1 with 4 spares and no score, and each leg has the site, the tolerances and
-  the ▼ that are given above. A fall costs one spare and a rebuild two, and nothing else costs any.
-  The press that closes a leg scores it, and earns its spare, exactly as above.
-- Until you leave a road or it has ended, nothing else gives a spare or a point, no leg is skipped,
-  and none is scored twice.
-- A restart rebuilds a leg exactly when it hasn't closed, you have 2 spares or more, you've let a
-  segment go in this attempt or its verdict is up, and the question isn't. On the last verdict it
-  starts a new road. Otherwise it changes nothing.
-- No spare is spent on an attempt until you've let a segment go in it or it has come to a verdict.
-- Leaving a road needs the question exactly when leg 1 has closed and the last verdict isn't up.
-  Ctrl-C, signals and q in a window that's too small skip that check.
-- The question stops the game as it was, even if a tick arrives with it. Nothing moves while it's up,
-  and neither being asked nor staying changes your leg, score, spares or bridge. Staying brings back
-  a pause if there was one, and otherwise counts as a resume.
-
-### The records
-- The press that closes a leg raises the best score and the most legs, if this road beats them. No
-  record in the running game is ever lowered, and a press that raises one asks for a save.
-- If a save has text to write, that text can be read back, and has no record lower than the game's
-  or the file's. Getting it to the disk is only tested.
-- A record that you set counts as unsaved until a save has worked or the file has held one as good.
-  Nothing else counts as unsaved. Telling you so when the game ends is only tested.
-
-## Where the proofs stop
-- **At the screen.** No claim covers drawing. Tests read back the angle, the gaps, the tolerances,
-  the needles, the ▼, the arms, the dots, the truck's log and the verdict, at every site, and the
-  road's leg, score, spares and verdicts, "New record!", the question and the key help. They also
-  check that "Steady..." shows just while a swinging segment has to wait.
-- **At the keys.** Which key pauses, restarts, leaves or lets go is only tested. So is that Escape
-  and q go through the question, and that only y then abandons the road.
-- **At the timer.** It's only tested that ticks arrive, that they wait for a stalled terminal, and
-  that a key pressed while a tick is overdue arrives together with it. So is that a suspend, a small
-  window or a stall doesn't count as a pause, and that keys typed during a stall come before a verdict
-  that it held up. Nothing covers frames that were sent and not yet shown.
-- **At the file.** It's only tested that saved records are loaded, that a save is made when it's asked
-  for, that a damaged file is left alone, and that no saved record is lost to a kill, a power cut, a
-  failing disk or another copy. So are the warning in the list and on a verdict, and that a save
-  with nothing to add notices a full disk.
-- **At the figures.** The claims take each site's tolerance, supply, storm time and ▼ from
-  src/site.stet, and the bolts' reach and a segment's length from src/arm.stet. Tests check those.
-  How much coffee a bump spills is only tested, though it's proved that the cup stays full only on a
-  ride with no bumps.
-
-## What's only tested
-The crane's swing, the angle that the ▼ marks, the forecast while an arm settles, the pace of the
-drive, that a well-aimed arm holds still in the picture until it takes a piece, that the screen never
-flashes, that a paused attempt goes on just as an unpaused one would, that every game ends, and that
-simulated players can close every site.
-
-That nothing panics isn't proved. Indexes, arithmetic, the range of the crane's swing and each
-plain `require` are checked at run time.
+To check all of this, run `stet prove --thorough` and then `stet test --thorough --scripts`.
 
 ## The code
-The rules are in src/: `arm`, `bridge`, `site`, `survey`, `truck`, `crane`, `game`, `road`, `records`
-and `app`, none of which knows about the screen. `records_file` reads and writes the records when
-`main` asks. `view` has the layout and the keys, `output` says when the terminal is behind and when
-a verdict has been drawn, and the other modules draw.
+The code is in src/, and NOTES.md lists the rules that it must keep.
+- `arm`, `bridge`, `site`, `survey`, `truck`, `crane`, `game`, `road` and `records` hold the rules,
+  and know nothing of the screen.
+- `app` decides what each key does, and `app_rules` spells out what it claims. Its `playback` keeps
+  the frame that the player sees, and its `scorebook` knows which records still have to be saved.
+- `view` has the layout and names the keys. `output` runs it, and says when the terminal is behind
+  and when a verdict has been drawn.
+- `main` sets up the terminal, and has `records_file` read and write the records. The other modules
+  draw.
+
+Each module's tests are beside it, and the view_ files test the whole screen by topic. They share
+the helpers in `players`, `positions`, `sessions`, `keys`, `screens`, `samples` and `records_paths`.
